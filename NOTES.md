@@ -1,0 +1,17 @@
+# Notes
+
+## Open questions about the spec
+- How much is "enough kept back for two"? It's taken to be at least one whole piece each.
+- What if she guesses more helpers than there are pieces to spare? She can't: he always buys a fruit
+  with a piece for everyone in the cast, and two over.
+- Are the stapler, the other elevator and the drains in every story? They're taken as examples, since
+  each seed is to bring different mercies. Each is the likeliest answer to its trouble.
+
+## Rules that must always hold
+1. Nobody reacts before the smell or a whisper has reached them, and nobody whispers what they don't know.
+2. The smell comes only from the fruit, and travels only by doors, stairs, the elevator and the ducts.
+3. Every thank-you answers something that its receiver really did, and each helper she can guess gets one saucer.
+4. The fruit always arrives, and at least two pieces are kept back for the couple.
+5. She smells it while he's still four floors below.
+6. His account alternates with what really happened, and he never finds out.
+7. The same seed always writes the same story.
