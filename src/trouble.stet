@@ -1,0 +1,27 @@
+// What a plot is made of. A trouble is answered by a mercy, which may lead to another trouble.
+import ./cast { Role }
+import ./hotel { Draught, Place }
+
+// Something that will give him away, or get a helper into hot water, unless someone steps in.
+pub data Trouble {
+  place: Place,
+  setup: Text,
+  ties_up: Role? = none,  // Who can't help with anything else while it lasts.
+  mercies: List<Mercy>,   // One of these is chosen.
+}
+
+pub data Mercy {
+  helper: Role,
+  weight: F64 = 1.0,
+  deed: Text,
+  account: Text? = none,  // What he made of it, if he saw or heard it.
+  clue: Clue? = none,
+  effect: Effect = :nothing,
+  leads_to: Trouble? = none,
+}
+
+// How she can guess a mercy, from his account or from what reached her room, and what she writes.
+pub data Clue { guess: Text, note: Text }
+
+// What a mercy does to the air.
+pub type Effect = nothing | opens(Draught) | shuts(Place)
