@@ -1,6 +1,10 @@
 // What a plot is made of. A trouble is answered by a mercy, which may lead to another trouble.
 import ./cast { Role }
 import ./hotel { Draught, Place }
+import ./route { Scene }
+
+// The trouble that each scene brings, and the trouble that some people make when they smell it.
+pub data Plot { scenes: Map<Scene, Trouble>, objections: Map<Role, Trouble> }
 
 // Something that will give him away, or get a helper into hot water, unless someone steps in.
 pub data Trouble {
@@ -13,6 +17,7 @@ pub data Trouble {
 pub data Mercy {
   helper: Role,
   weight: F64 = 1.0,
+  place: Place? = none,  // Where it's done, if that isn't where the trouble is.
   deed: Text,
   account: Text? = none,  // What he made of it, if he saw or heard it.
   clue: Clue? = none,

@@ -1,0 +1,194 @@
+// The simulation. Each minute the air moves, noses notice, and whoever knows does what they can.
+import random { Rng }
+import ./air { Air }
+import ./cast { Cast, Role }
+import ./diary { Diary, Kindness }
+import ./hotel
+import ./hotel { Draught, Place }
+import ./route { Route, Scene }
+import ./trouble { Mercy, Plot, Trouble }
+
+const breaths_per_minute = 2
+const chance_of_consequence = 0.75
+
+// He dawdles this long for help that's on its way. Then he goes on, so that he always arrives.
+const longest_dawdle = 15
+
+// How long the hotel is watched after he has arrived, if it hasn't settled down before.
+const longest_aftermath = 120
+
+// `ripeness` is the whiffs that the fruit gives off in a breath.
+pub data Setup { cast: Cast, route: Route, plot: Plot, ripeness: Size }
+
+// How things stood at the end of a minute. There's no scene before he sets out or once he's home.
+pub data Snapshot { fruit: Place, scene: Scene?, air: Air }
+
+pub data Evening {
+  diary: Diary,
+  minutes: List<Snapshot>,  // An entry's minute is an index of this.
+  unanswered: List<Trouble>,
+}
+
+// A trouble that nobody has answered yet.
+type Matter { trouble: Trouble, cause: Size?, noticed_at: Int, errand: Errand? = none }
+
+// A mercy that has fallen to someone, who may not have been told yet.
+type Errand { mercy: Mercy, minutes_walked: Int = 0 }
+
+type Simulation {
+  rng: Rng,
+  draughts: List<Draught>,
+  whereabouts: Map<Role, Place>,
+  air: Air,
+  diary: Diary,
+  minutes: List<Snapshot>,
+  matters: List<Matter> = [],
+  unanswered: List<Trouble> = [],
+}
+
+pub fn run(setup: Setup, take rng: Rng) -> Evening {
+  // Whatever the plot, the evening ends, and the fruit ends it in her room.
+  claim terminates
+  claim result.minutes.last() is some(last) and last.fruit == :her_room
+
+  var simulation = Simulation {
+    rng,
+    draughts: hotel.usual_draughts(),
+    whereabouts: Map.of(Role.all, role => (role, role.post)),
+    air: Air.new(),
+    diary: Diary.new(),
+    minutes: [Snapshot { fruit: :street, scene: none, air: Air.new() }],
+  }
+
+  for leg in setup.route.legs { simulation.play_scene(setup, leg.scene, leg.minutes) }
+
+  for _ in 0..longest_aftermath {
+    if simulation.matters.is_empty() { break }
+    simulation.pass_minute(setup, :her_room, none)
+  }
+
+  // The last minute is theirs.
+  simulation.diary.advance()
+  simulation.minutes.push(Snapshot { fruit: :her_room, scene: none, air: simulation.air })
+  Evening {
+    diary: simulation.diary,
+    minutes: simulation.minutes,
+    unanswered: simulation.unanswered + simulation.matters.map(matter => copy matter.trouble),
+  }
+}
+
+fn Simulation.play_scene(edit self, setup: Setup, scene: Scene, minutes: Int) {
+  // What's under his nose comes before anything else.
+  if setup.plot.scenes.get(scene) is some(trouble) {
+    @matters.insert(0, Matter { trouble, cause: none, noticed_at: @diary.minute })
+  }
+
+  for elapsed in 0..minutes + longest_dawdle {
+    if elapsed >= minutes and @scene_matter() is none { break }
+    @pass_minute(setup, scene.place, scene)
+  }
+
+  if @scene_matter() is some(index) { @unanswered.push(@matters.remove(index).trouble) }
+  if scene == :elevator {
+    @draughts.append(hotel.doorway(:elevator, setup.route.elevator_stop, 20))
+  }
+}
+
+fn Simulation.scene_matter(self) -> Int? { @matters.find_where(matter => matter.cause is none) }
+
+fn Simulation.pass_minute(edit self, setup: Setup, fruit: Place, scene: Scene?) {
+  @diary.advance()
+  for _ in 0..breaths_per_minute {
+    @air.release(fruit, setup.ripeness)
+    @air.breathe(@draughts)
+  }
+
+  for role in Role.all { @sniff(setup, role) }
+  for index in 0..@matters.size { @find_helper(index) }
+  for matter in replace(edit @matters, []) { @attend_to(matter) }
+  @minutes.push(Snapshot { fruit, scene, air: @air })
+}
+
+fn Simulation.place_of(self, role: Role) -> Place {
+  @whereabouts.get(role) else panic("everyone starts at their post")
+}
+
+fn Simulation.sniff(edit self, setup: Setup, role: Role) {
+  place = @place_of(role)
+  if not @diary.sniff(role, place, setup.cast.person(role).nose, @air) { return }
+  trouble = setup.plot.objections.get(role) else return
+
+  // It takes a while to work up to a complaint.
+  noticed_at = @diary.minute + @rng.between(2, 9)
+  @matters.push(Matter { trouble, cause: @diary.object(role, place), noticed_at })
+}
+
+fn Simulation.is_free(self, role: Role) -> Bool {
+  @matters.all(matter => matter.trouble.ties_up != role and matter.errand?.mercy.helper != role)
+}
+
+fn floors_between(a: Place, b: Place) -> Int { (a.floor - b.floor).abs() }
+
+// Who would whisper to `role`: whoever caused the trouble, or else the nearest of the staff who
+// knows.
+fn Simulation.messenger(self, role: Role, cause: Size?) -> Role? {
+  if not role.is_staff { return none }
+  culprit = cause.map(index => @diary.entries[index].who)
+  Role.all
+    .filter(other => other.is_staff and @diary.knows(other))
+    .min_by(other => (culprit != other, floors_between(@place_of(other), @place_of(role))))
+}
+
+fn Simulation.find_helper(edit self, index: Int) {
+  matter = @matters[index]
+  if matter.errand is not none or matter.noticed_at > @diary.minute { return }
+
+  possible = matter.trouble.mercies.filter(mercy => {
+    helper = mercy.helper
+    @is_free(helper) and (@diary.knows(helper) or @messenger(helper, matter.cause) is not none)
+  })
+
+  chosen = @rng.weighted(possible.map(mercy => mercy.weight)) else return
+  @matters[index].errand = Errand { mercy: possible[chosen] }
+}
+
+// Spends a minute on a matter, and puts it back if that doesn't settle it.
+fn Simulation.attend_to(edit self, take matter: Matter) {
+  edit errand = matter.errand else {
+    @matters.push(matter)
+    return
+  }
+
+  helper = errand.mercy.helper
+  from = @place_of(helper)
+  to = errand.mercy.place else matter.trouble.place
+  if not @diary.knows(helper) {
+    by = @messenger(helper, matter.cause) else panic("nobody forgets, so there's still a messenger")
+    @diary.whisper(by, @place_of(by), helper, from)
+  } else if from != to and errand.minutes_walked <= floors_between(from, to) {
+    errand.minutes_walked += 1
+  } else {
+    kindness = Kindness { setup: matter.trouble.setup, mercy: errand.mercy, cause: matter.cause }
+    @finish(kindness, to)
+    return
+  }
+
+  @matters.push(matter)
+}
+
+fn Simulation.finish(edit self, kindness: Kindness, place: Place) {
+  proved require @diary.knows(kindness.mercy.helper)
+
+  entry = @diary.help(place, kindness)
+  mercy = kindness.mercy
+  @whereabouts[mercy.helper] = place
+  match mercy.effect {
+    :nothing => {}
+    :opens(draught) => @draughts.push(draught)
+    :shuts(duct) => @draughts.retain(draught => draught.from != duct)
+  }
+
+  if mercy.leads_to is some(trouble) and @rng.chance(chance_of_consequence) {
+    @matters.push(Matter { trouble, cause: entry, noticed_at: @diary.minute + @rng.between(2, 7) })
+  }
+}
