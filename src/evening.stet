@@ -3,9 +3,10 @@ import random { Rng }
 import ./air { Air }
 import ./cast { Cast, Role }
 import ./diary { Diary, Kindness }
-import ./hotel
 import ./hotel { Draught, Place }
+import ./plot
 import ./route { Route, Scene }
+import ./seeds { Seed }
 import ./trouble { Mercy, Plot, Trouble }
 
 const breaths_per_minute = 2
@@ -44,6 +45,17 @@ type Simulation {
   minutes: List<Snapshot>,
   matters: List<Matter> = [],
   unanswered: List<Trouble> = [],
+}
+
+pub fn draw_setup(seed: Seed) -> Setup {
+  people = cast.draw(seeds.stream(seed, :cast))
+  var rng = seeds.stream(seed, :route)
+  Setup {
+    cast: people,
+    route: route.plan(edit rng),
+    plot: plot.for_cast(people),
+    ripeness: rng.between(6000, 12_000),
+  }
 }
 
 pub fn run(setup: Setup, take rng: Rng) -> Evening {

@@ -1,5 +1,4 @@
 // His way from the street to her door.
-import random
 import random { Rng }
 import ./hotel { Place }
 

@@ -1,0 +1,14 @@
+// Everything that could happen tonight. Each file in plot/ is one tree of troubles and mercies.
+//
+// The lines may be told in many orders, so they keep to these rules:
+// - A trouble's setup says again what caused it, since that may have been a page ago.
+// - Only a scene's own mercies say where he is. The others may happen after he has arrived.
+// - A clue rests on his account, or else on something that reached her room.
+// - No account says why anyone did anything, except wrongly.
+import ./cast { Cast }
+import ./plot/desk
+import ./trouble { Plot }
+
+pub fn for_cast(cast: Cast) -> Plot {
+  Plot { scenes: Map.of_pairs([(:desk, desk.key_needed(cast))]), objections: Map() }
+}

@@ -1,0 +1,100 @@
+// These run whole evenings on the real plot.
+import ./cast { Role }
+import ./evening { Evening, Setup }
+import ./hotel { Place }
+import ./seeds { Seed }
+import ./trouble { Mercy, Trouble }
+
+fn simulated(seed: Seed) -> (Setup, Evening) {
+  setup = evening.draw_setup(seed)
+  result = evening.run(setup, seeds.stream(seed, :evening))
+  (setup, result)
+}
+
+fn mercies_below(trouble: Trouble) -> List<Mercy> {
+  var found = List<Mercy>()
+  for mercy in trouble.mercies {
+    found.push(mercy)
+    if mercy.leads_to is some(next) { found.append(mercies_below(next)) }
+  }
+
+  found
+}
+
+fn every_mercy(plot: Plot) -> List<Mercy> {
+  (plot.scenes.values() + plot.objections.values()).flat_map(trouble => mercies_below(trouble))
+}
+
+test "nobody reacts before the smell or a whisper has actually reached them" (seed: Seed) {
+  (setup, night) = simulated(seed)
+  var reached = Set<Role>()
+  for entry in night.diary.entries {
+    match entry.what {
+      :smelled => {
+        // Only those who know ever leave their posts.
+        expect entry.place == entry.who.post
+        expect night.minutes[entry.minute].air.at(entry.place) >= setup.cast.person(entry.who).nose
+        reached.add(entry.who)
+      }
+      :was_told(by, _) => {
+        expect reached.has(by) and not reached.has(entry.who)
+        reached.add(entry.who)
+      }
+      :objected | :helped(_) => expect reached.has(entry.who)
+    }
+  }
+}
+
+test "all the smell in the hotel came from the fruit" (seed: Seed) {
+  (setup, night) = simulated(seed)
+  for minute in 0..night.minutes.size - 1 {
+    air = night.minutes[minute].air
+    expect Place.all.sum(place => air.at(place)) == 2 * minute * setup.ripeness
+  }
+}
+
+test "with no smell, the whole plot comes to nothing" (seed: Seed) {
+  setup = Setup { ..evening.draw_setup(seed), ripeness: 0 }
+  expect evening.run(setup, seeds.stream(seed, :evening)).diary.entries.is_empty()
+}
+
+test "every trouble is answered, and a scene's in front of him" (seed: Seed) {
+  (_, night) = simulated(seed)
+  expect night.unanswered.is_empty()
+  for entry in night.diary.entries {
+    if entry.what is :helped(kindness) and kindness.cause is none {
+      expect entry.place == night.minutes[entry.minute].fruit
+      expect kindness.mercy.account is not none
+    }
+  }
+}
+
+test "she smells it four floors away" (seed: Seed) {
+  (_, night) = simulated(seed)
+  [entry] = night.diary.entries.filter(entry => entry.who == :wife) else panic("she only smells it")
+  fruit = night.minutes[entry.minute].fruit
+  expect entry.what is :smelled and fruit is :porch | :lobby | :lounge
+  expect entry.place.floor - fruit.floor == 4
+}
+
+test "every mercy happens on some evening" {
+  var missing = List.filled_by(every_mercy(evening.draw_setup(0).plot).size, index => index)
+  for seed in 0..400 {
+    (setup, night) = simulated(Seed(seed))
+    mercies = every_mercy(setup.plot)
+    for entry in night.diary.entries {
+      if entry.what is :helped(kindness) {
+        missing.retain(index => mercies[index].deed != kindness.mercy.deed)
+      }
+    }
+  }
+
+  expect missing == []
+}
+
+test "each deed names the person who does it" (seed: Seed) {
+  setup = evening.draw_setup(seed)
+  for mercy in every_mercy(setup.plot) {
+    expect mercy.deed.replace("\n", " ").contains(setup.cast.person(mercy.helper).name)
+  }
+}
