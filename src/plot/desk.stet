@@ -108,7 +108,7 @@ fn phantom_booking(cast: Cast) -> Trouble {
           eleven drivers and a man who had been waiting for a bus. They had the set menu. By the
           soup they were singing.
           """,
-        account: "Somewhere below, a dozen men had started singing, which covered my footsteps.",
+        account: "About then a dozen men began to sing, which covered any noise I made.",
         clue: Clue {
           guess: """
             From her window she had watched a man in gold braid empty an entire taxi rank.

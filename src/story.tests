@@ -1,0 +1,34 @@
+import ./evening { Evening, Setup }
+
+// The story on one line, with the evening that it's about.
+fn told(seed: Seed) -> (Text, Setup, Evening) {
+  setup = evening.draw_setup(seed)
+  night = evening.run(setup, seeds.stream(seed, :evening))
+  (write(seed).words().list().join(" "), setup, night)
+}
+
+fn position(story: Str, passage: Str) -> Int {
+  story.find_bytes(page.flowed(passage)) else panic("the story leaves out: {passage}")
+}
+
+test "every kindness is told once, in order, after how its doer found out" (seed: Seed) {
+  (story, setup, night) = told(seed)
+  var previous = 0
+  for entry in night.diary.entries {
+    :helped(kindness) = entry.what else continue
+    person = setup.cast.person(entry.who)
+    at = position(story, kindness.mercy.deed)
+    expect story.count(page.flowed(kindness.mercy.deed)) == 1
+    expect previous < at
+    expect position(story, "{person.name}, {person.title}") < at
+    previous = at
+  }
+}
+
+test "the same seed writes the same story" (seed: Seed) { expect write(seed) == write(seed) }
+
+test "it's plain text that fits a page" (seed: Seed) {
+  story = write(seed)
+  expect story.is_ascii() and story.ends_with("\n")
+  expect story.lines().all(line => line.size <= 72 and not line.ends_with(" "))
+}

@@ -1,0 +1,117 @@
+// The voice that tells what really happened.
+import random { Rng }
+import /src/cast { Cast, Role }
+import /src/diary { Entry }
+import /src/evening { Evening }
+import /src/hotel { Place }
+import /src/page { Page }
+import ./chapters
+import ./deck { Deck }
+
+pub type Narrator {
+  cast: Cast,
+  night: Evening,
+  start: Int,  // In minutes after noon.
+  deck: Deck,
+  introduced: Set<Role> = Set(),
+}
+
+pub fn Narrator.new(take cast: Cast, take night: Evening, take rng: Rng) -> Narrator {
+  var own = rng
+  start = 6 * 60 + own.below(150)
+  Narrator { cast, night, start, deck: Deck.new(own) }
+}
+
+pub fn Narrator.clock(self, minute: Int) -> Text {
+  time = @start + minute
+  "{time / 60}:{(time % 60).zero_pad(2)}"
+}
+
+// Tells every kindness that was done in these minutes, in order.
+pub fn Narrator.tell(edit self, edit sheet: Page, from: Int, until: Int) {
+  for entry in chapters.entries_between(@night, from, until) {
+    :helped(kindness) = entry.what else continue
+    var lead: List<Text> = ["{@clock(entry.minute)}."]
+
+    // If it began with an objection, the objector has to be met first.
+    if kindness.cause is some(index) { lead.push(@introduce(@night.diary.entries[index].who)) }
+    lead.push(kindness.setup)
+    introduction = @introduce(entry.who)
+    if introduction.is_empty() {
+      sheet.paragraph(lead + [kindness.mercy.deed])
+    } else {
+      sheet.paragraph(lead + [introduction])
+      sheet.paragraph([kindness.mercy.deed])
+    }
+  }
+}
+
+// Says who someone is and how they found out, unless that has been said already.
+fn Narrator.introduce(edit self, role: Role) -> Text {
+  if @introduced.has(role) { return "" }
+  @introduced.add(role)
+  found_out = copy @night.diary.entries.first_where(entry => entry.informs(role))
+    else panic("nobody reacts before finding out")
+
+  match found_out.what {
+    :was_told(by, from) => "{@introduce(by)} {@whisper(found_out, by, from)}"
+    else => @whiff(found_out)
+  }
+}
+
+fn Narrator.whiff(edit self, entry: Entry) -> Text {
+  person = @cast.person(entry.who)
+  who = "{person.name}, {person.title},"
+  time = @clock(entry.minute)
+  way = way_into(entry.place)
+  @deck.deal("whiff", [
+    "The smell had reached {who} at {time}, {way}.",
+    "{who} had known since {time}, when the smell came {way}.",
+    "At {time} the smell had come {way} and found {person.name}, {person.title}.",
+    "{who} had caught the smell at {time}, as it came {way}.",
+  ])
+}
+
+table way_into(place: Place) -> Str {
+  :porch       => "up the front steps"
+  :lobby       => "across the lobby"
+  :lounge      => "over the lounge carpet"
+  :office      => "under the office door"
+  :kitchen     => "through the serving hatch"
+  :boiler_room => "down the cellar steps"
+  :elevator    => "into the elevator"
+  :guest_room  => "out of the grille over the bed"
+  else         => "along the corridor"
+}
+
+fn Narrator.whisper(edit self, entry: Entry, by: Role, from: Place) -> Text {
+  person = @cast.person(entry.who)
+  teller = @cast.person(by).name
+  time = @clock(entry.minute)
+  words = @deck.deal("words", [
+    "Durian. The old gentleman. He thinks we don't know.",
+    "It's for the lady in {@cast.room}. You can't smell anything.",
+    "There is no durian in this hotel, and it needs your help.",
+    "Cardigan. Durian. Not a word.",
+    "He's come all the way from the market with no coat on.",
+  ])
+
+  means = if from == entry.place {
+    "passed close by"
+  } else if from.floor == entry.place.floor {
+    "put a head around the door"
+  } else {
+    "got {person.him} on the house telephone"
+  }
+
+  @deck.deal("whisper", [
+    """
+      {person.name}, {person.title}, had smelled nothing when, at {time}, {teller} {means} and
+      whispered, "{words}"
+      """,
+    """
+      It was a whisper that reached {person.name}, {person.title}. At {time} {teller} {means} and
+      said, very low, "{words}"
+      """,
+  ])
+}
