@@ -4,8 +4,10 @@ import ./page { Page }
 import ./route { Scene }
 import ./seeds { Seed }
 import ./story/chapters
+import ./story/husband { Husband }
 import ./story/narrator { Narrator }
 
+const his_version = "As he tells it"
 const the_truth = "What happened"
 
 table title(scene: Scene) -> Str {
@@ -22,11 +24,17 @@ table title(scene: Scene) -> Str {
 pub fn write(seed: Seed) -> Text uses nothing {
   setup = evening.draw_setup(seed)
   night = evening.run(setup, seeds.stream(seed, :evening))
-  var teller = Narrator.new(setup.cast, night, seeds.stream(seed, :wording)), sheet = Page.new()
+  var teller = Narrator.new(setup.cast, night, seeds.stream(seed, :narrator))
+  var old_man = Husband.new(setup.cast, setup.route.elevator_stop, seeds.stream(seed, :husband))
+  var sheet = Page.new()
   sheet.heading("Nobody Noticed the Durian", "=")
+  teller.prologue(edit sheet)
 
   for index, chapter in chapters.cut(setup.route, night) {
     sheet.heading("{index + 1}. {title(chapter.scene)}", "-")
+    sheet.label(his_version)
+    entries = chapters.entries_between(night, chapter.from, chapter.until)
+    sheet.paragraph(old_man.tell(chapter.scene, entries))
     sheet.label(the_truth)
     teller.tell(edit sheet, chapter.from, chapter.until)
   }

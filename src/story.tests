@@ -32,3 +32,21 @@ test "it's plain text that fits a page" (seed: Seed) {
   expect story.is_ascii() and story.ends_with("\n")
   expect story.lines().all(line => line.size <= 72 and not line.ends_with(" "))
 }
+
+test "his account alternates with what happened" (seed: Seed) {
+  labels = write(seed).lines().filter(line => line.starts_with("  ~ "))
+  expect labels.size >= 10 and labels.size % 2 == 0
+  for index, label in labels {
+    expect label == if index % 2 == 0 { "  ~ As he tells it ~" } else { "  ~ What happened ~" }
+  }
+}
+
+test "he gives his version of a kindness just before the truth of it" (seed: Seed) {
+  (story, _, night) = told(seed)
+  for entry in chapters.entries_between(night, 0, chapters.arrival(night)) {
+    if entry.what is :helped(kindness) and kindness.mercy.account is some(account) {
+      between = story[position(story, account)..position(story, kindness.mercy.deed)]
+      expect between.count("~ What happened ~") == 1 and between.count("~ As he tells it ~") == 0
+    }
+  }
+}

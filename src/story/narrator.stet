@@ -27,6 +27,41 @@ pub fn Narrator.clock(self, minute: Int) -> Text {
   "{time / 60}:{(time % 60).zero_pad(2)}"
 }
 
+pub fn Narrator.prologue(edit self, edit sheet: Page) {
+  wife = @cast.wife.name
+  reason = @deck.deal("reason", [
+    "waiting for a specialist to make up his mind about her hip",
+    "waiting for a grandchild who was in no hurry to be born",
+    "while their son, who had sent for them, was kept late at the office",
+    "waiting for a consulate to find a stamp",
+  ])
+
+  symptom = @deck.deal("symptom", [
+    "had begun sending her trays back with the lids still on",
+    "had turned her chair to face what she believed was the southeast",
+    "had taken to reading the weather report for home aloud, twice",
+    "had stopped complaining about the rice, which frightened him",
+  ])
+
+  sheet.paragraph([
+    """
+      {@cast.husband} and {wife}, of {@cast.home}, had been {@deck.deal("weeks", weeks)} weeks at the
+      Hotel Perpetua, in a northern city, in winter, {reason}. She {symptom}. The whole hotel knew
+      that the lady in {@cast.room} was homesick, so nobody would need to ask whom a thing was for.
+      """,
+  ])
+
+  sheet.paragraph([
+    """
+      Rule 9 of the Perpetua forbids durians, on pain of a fine and the street. At {@clock(0)} one
+      evening {@cast.husband} got off the bus from the market in his shirtsleeves, in the sleet,
+      carrying his cardigan in both arms.
+      """,
+  ])
+}
+
+const weeks: List<Text> = ["five", "six", "seven", "nine"]
+
 // Tells every kindness that was done in these minutes, in order.
 pub fn Narrator.tell(edit self, edit sheet: Page, from: Int, until: Int) {
   for entry in chapters.entries_between(@night, from, until) {
