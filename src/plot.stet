@@ -7,8 +7,15 @@
 // - No account says why anyone did anything, except wrongly.
 import ./cast { Cast }
 import ./plot/desk
+import ./plot/porch
 import ./trouble { Plot }
 
 pub fn for_cast(cast: Cast) -> Plot {
-  Plot { scenes: Map.of_pairs([(:desk, desk.key_needed(cast))]), objections: Map() }
+  Plot {
+    scenes: Map.of_pairs([
+      (:porch, porch.parcel_at_the_door(cast)),
+      (:desk, desk.key_needed(cast)),
+    ]),
+    objections: Map(),
+  }
 }
