@@ -6,6 +6,7 @@
 // - A clue rests on his account, or else on something that reached her room.
 // - No account says why anyone did anything, except wrongly.
 import ./cast { Cast }
+import ./plot/complaint
 import ./plot/desk
 import ./plot/porch
 import ./trouble { Plot }
@@ -16,6 +17,6 @@ pub fn for_cast(cast: Cast) -> Plot {
       (:porch, porch.parcel_at_the_door(cast)),
       (:desk, desk.key_needed(cast)),
     ]),
-    objections: Map(),
+    objections: Map.of_pairs([(:neighbor, complaint.guest_complains(cast))]),
   }
 }
