@@ -9,6 +9,7 @@ import ./cast { Cast }
 import ./plot/complaint
 import ./plot/desk
 import ./plot/porch
+import ./plot/waiting
 import ./trouble { Plot }
 
 pub fn for_cast(cast: Cast) -> Plot {
@@ -16,6 +17,7 @@ pub fn for_cast(cast: Cast) -> Plot {
     scenes: Map.of_pairs([
       (:porch, porch.parcel_at_the_door(cast)),
       (:desk, desk.key_needed(cast)),
+      (:elevator_doors, waiting.crowd_coming(cast)),
     ]),
     objections: Map.of_pairs([(:neighbor, complaint.guest_complains(cast))]),
   }
