@@ -8,6 +8,7 @@
 import ./cast { Cast }
 import ./plot/complaint
 import ./plot/desk
+import ./plot/elevator
 import ./plot/porch
 import ./plot/waiting
 import ./trouble { Plot }
@@ -18,6 +19,7 @@ pub fn for_cast(cast: Cast) -> Plot {
       (:porch, porch.parcel_at_the_door(cast)),
       (:desk, desk.key_needed(cast)),
       (:elevator_doors, waiting.crowd_coming(cast)),
+      (:elevator, elevator.shut_in(cast)),
     ]),
     objections: Map.of_pairs([(:neighbor, complaint.guest_complains(cast))]),
   }
