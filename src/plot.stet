@@ -9,6 +9,7 @@ import ./cast { Cast }
 import ./plot/complaint
 import ./plot/desk
 import ./plot/elevator
+import ./plot/lounge
 import ./plot/porch
 import ./plot/waiting
 import ./trouble { Plot }
@@ -18,6 +19,7 @@ pub fn for_cast(cast: Cast) -> Plot {
     scenes: Map.of_pairs([
       (:porch, porch.parcel_at_the_door(cast)),
       (:desk, desk.key_needed(cast)),
+      (:armchair, lounge.cardigan_slips(cast)),
       (:elevator_doors, waiting.crowd_coming(cast)),
       (:elevator, elevator.shut_in(cast)),
     ]),
