@@ -8,6 +8,7 @@
 import ./cast { Cast }
 import ./plot/complaint
 import ./plot/desk
+import ./plot/detours
 import ./plot/elevator
 import ./plot/lounge
 import ./plot/porch
@@ -22,6 +23,8 @@ pub fn for_cast(cast: Cast) -> Plot {
       (:armchair, lounge.cardigan_slips(cast)),
       (:elevator_doors, waiting.crowd_coming(cast)),
       (:elevator, elevator.shut_in(cast)),
+      (:wrong_floor, detours.wrong_door(cast)),
+      (:stairs, detours.out_of_breath(cast)),
     ]),
     objections: Map.of_pairs([(:neighbor, complaint.guest_complains(cast))]),
   }
