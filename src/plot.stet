@@ -11,6 +11,7 @@ import ./plot/desk
 import ./plot/detours
 import ./plot/elevator
 import ./plot/lounge
+import ./plot/manager
 import ./plot/porch
 import ./plot/waiting
 import ./trouble { Plot }
@@ -26,6 +27,9 @@ pub fn for_cast(cast: Cast) -> Plot {
       (:wrong_floor, detours.wrong_door(cast)),
       (:stairs, detours.out_of_breath(cast)),
     ]),
-    objections: Map.of_pairs([(:neighbor, complaint.guest_complains(cast))]),
+    objections: Map.of_pairs([
+      (:neighbor, complaint.guest_complains(cast)),
+      (:manager, manager.manager_stirs(cast)),
+    ]),
   }
 }
