@@ -10,6 +10,7 @@ import ./plot/complaint
 import ./plot/desk
 import ./plot/detours
 import ./plot/elevator
+import ./plot/last_door
 import ./plot/lounge
 import ./plot/manager
 import ./plot/porch
@@ -26,6 +27,7 @@ pub fn for_cast(cast: Cast) -> Plot {
       (:elevator, elevator.shut_in(cast)),
       (:wrong_floor, detours.wrong_door(cast)),
       (:stairs, detours.out_of_breath(cast)),
+      (:last_door, last_door.no_hand_free(cast)),
     ]),
     objections: Map.of_pairs([
       (:neighbor, complaint.guest_complains(cast)),

@@ -2,6 +2,7 @@
 import ./cast { Role }
 import ./evening { Evening, Setup }
 import ./hotel { Place }
+import ./route
 import ./seeds { Seed }
 import ./trouble { Mercy, Trouble }
 
@@ -96,5 +97,22 @@ test "each deed names the person who does it" (seed: Seed) {
   setup = evening.draw_setup(seed)
   for mercy in every_mercy(setup.plot) {
     expect mercy.deed.replace("\n", " ").contains(setup.cast.person(mercy.helper).name)
+  }
+}
+
+test "every scene brings a trouble" {
+  expect Set.of(evening.draw_setup(0).plot.scenes.keys()) == Set.of(route.Scene.all)
+}
+
+test "whoever relents at her door has objected, and been put off, first" (seed: Seed) {
+  (_, night) = simulated(seed)
+  entries = night.diary.entries
+  for at, entry in entries {
+    if entry.who is not :manager | :neighbor or entry.what is not :helped(_) { continue }
+    objection = entries.find_where(other => other.who == entry.who and other.what is :objected)
+    expect objection is not none
+    expect entries[..at].any(
+      other => other.what is :helped(kindness) and kindness.cause == objection
+    )
   }
 }
