@@ -59,8 +59,8 @@ pub fn out_of_breath(cast: Cast) -> Trouble {
           what did I want that for?" and went away.
           """,
         account: """
-          The porter had left a piano stool on the landing. I sat on it, to keep it from being
-          stolen.
+          The porter came by with a piano stool and forgot what it was for. I sat on it, to keep it
+          from being stolen.
           """,
         clue: Clue {
           guess: "She knew how many stairs he had in him, and the stool had been on the last of them.",

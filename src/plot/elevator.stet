@@ -48,8 +48,8 @@ pub fn shut_in(cast: Cast) -> Trouble {
         helper: :passenger,
         deed: """
           At the first floor the doors opened on a honeymoon couple. {guest.name} spread out
-          {guest.his} elbows, filled the doorway, and said, "Full, I'm afraid." There was room for a
-          sofa.
+          {guest.his} elbows, filled the doorway, and said, "Full, I'm afraid." It was two-thirds
+          empty.
           """,
         account: """
           My companion turned out to be a most selfish person, and would not let a young couple in.

@@ -17,10 +17,11 @@ pub fn no_hand_free(cast: Cast) -> Trouble {
         helper: :manager,
         weight: 3.0,
         deed: """
-          {manager.name} had got free at last and had followed it up four floors with the book of
-          fines open. {manager.he} looked at the shirtsleeves. {manager.he} put the book under one
-          arm. "Allow me to hold your cardigan, sir," {manager.he} said, and took the full weight of
-          it, thorns and all, without a sound. "What a lovely soft wool."
+          {manager.name} had been put off as long as a manager can be, and had followed the smell up
+          four floors with the book of fines open. {manager.he} looked at the shirtsleeves.
+          {manager.he} put the book under one arm. "Allow me to hold your cardigan, sir,"
+          {manager.he} said, and took the full weight of it, thorns and all, without a sound. "What a
+          lovely soft wool."
           """,
         account: """
           And who should hold it for me but the manager! In person! With both hands! I had to bite

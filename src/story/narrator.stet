@@ -69,9 +69,12 @@ pub fn Narrator.tell(edit self, edit sheet: Page, from: Int, until: Int) {
     var lead: List<Text> = ["{@clock(entry.minute)}."]
 
     // If it began with an objection, the objector has to be met first.
-    if kindness.cause is some(index) { lead.push(@introduce(@night.diary.entries[index].who)) }
+    if kindness.cause is some(index) {
+      lead.push(@introduce(@night.diary.entries[index].who, entry.minute))
+    }
+
     lead.push(kindness.setup)
-    introduction = @introduce(entry.who)
+    introduction = @introduce(entry.who, entry.minute)
     if introduction.is_empty() {
       sheet.paragraph(lead + [kindness.mercy.deed])
     } else {
@@ -82,23 +85,31 @@ pub fn Narrator.tell(edit self, edit sheet: Page, from: Int, until: Int) {
 }
 
 // Says who someone is and how they found out, unless that has been said already.
-fn Narrator.introduce(edit self, role: Role) -> Text {
+fn Narrator.introduce(edit self, role: Role, now: Int) -> Text {
   if @introduced.has(role) { return "" }
   @introduced.add(role)
   found_out = copy @night.diary.entries.first_where(entry => entry.informs(role))
     else panic("nobody reacts before finding out")
 
   match found_out.what {
-    :was_told(by, from) => "{@introduce(by)} {@whisper(found_out, by, from)}"
-    else => @whiff(found_out)
+    :was_told(by, from) => "{@introduce(by, now)} {@whisper(found_out, by, from)}"
+    else => @whiff(found_out, now)
   }
 }
 
-fn Narrator.whiff(edit self, entry: Entry) -> Text {
+fn Narrator.whiff(edit self, entry: Entry, now: Int) -> Text {
   person = @cast.person(entry.who)
   who = "{person.name}, {person.title},"
   time = @clock(entry.minute)
   way = way_into(entry.place)
+  if entry.minute == now {
+    return @deck.deal("fresh whiff", [
+      "The smell reached {who} like a hand laid on the face.",
+      "{who} breathed in once, and knew everything.",
+      "{who} got the whole of it at a range of two feet.",
+    ])
+  }
+
   @deck.deal("whiff", [
     "The smell had reached {who} at {time}, {way}.",
     "{who} had known since {time}, when the smell came {way}.",
