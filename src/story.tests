@@ -50,3 +50,12 @@ test "he gives his version of a kindness just before the truth of it" (seed: See
     }
   }
 }
+
+test "the receptionist grew up near an orchard, and that's told before she helps" (seed: Seed) {
+  (story, _, night) = told(seed)
+  for entry in night.diary.entries {
+    if entry.who == :receptionist and entry.what is :helped(kindness) {
+      expect story[..position(story, kindness.mercy.deed)].count("an orchard") == 1
+    }
+  }
+}

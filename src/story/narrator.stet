@@ -7,6 +7,7 @@ import /src/hotel { Place }
 import /src/page { Page }
 import ./chapters
 import ./deck { Deck }
+import ./memories { Memory }
 
 pub type Narrator {
   cast: Cast,
@@ -14,6 +15,7 @@ pub type Narrator {
   start: Int,  // In minutes after noon.
   deck: Deck,
   introduced: Set<Role> = Set(),
+  remembered: Map<Role, Memory> = Map(),
 }
 
 pub fn Narrator.new(take cast: Cast, take night: Evening, take rng: Rng) -> Narrator {
@@ -75,10 +77,11 @@ pub fn Narrator.tell(edit self, edit sheet: Page, from: Int, until: Int) {
 
     lead.push(kindness.setup)
     introduction = @introduce(entry.who, entry.minute)
-    if introduction.is_empty() {
+    memory = @remember(entry.who, by_name: introduction.is_empty() or @was_told(entry.who))
+    if memory.is_empty() {
       sheet.paragraph(lead + [kindness.mercy.deed])
     } else {
-      sheet.paragraph(lead + [introduction])
+      sheet.paragraph(lead + [introduction, memory])
       sheet.paragraph([kindness.mercy.deed])
     }
   }
@@ -95,6 +98,18 @@ fn Narrator.introduce(edit self, role: Role, now: Int) -> Text {
     :was_told(by, from) => "{@introduce(by, now)} {@whisper(found_out, by, from)}"
     else => @whiff(found_out, now)
   }
+}
+
+fn Narrator.was_told(self, role: Role) -> Bool {
+  @night.diary.entries.any(entry => entry.who == role and entry.what is :was_told(_, _))
+}
+
+// Gives someone a memory, unless they have one.
+fn Narrator.remember(edit self, role: Role, by_name: Bool) -> Text {
+  if @remembered.has(role) { return "" }
+  memory = memories.recall(edit @deck, role, @cast.person(role), by_name)
+  @remembered[role] = memory
+  memory.past
 }
 
 fn Narrator.whiff(edit self, entry: Entry, now: Int) -> Text {
