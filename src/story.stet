@@ -37,6 +37,7 @@ pub fn write(seed: Seed) -> Text uses nothing {
     sheet.paragraph(old_man.tell(chapter.scene, entries))
     sheet.label(the_truth)
     teller.tell(edit sheet, chapter.from, chapter.until)
+    teller.report_spread(edit sheet, chapter.from, chapter.until)
   }
 
   teller.tell(edit sheet, chapters.arrival(night), night.minutes.size)

@@ -8,6 +8,7 @@ import /src/page { Page }
 import ./chapters
 import ./deck { Deck }
 import ./memories { Memory }
+import ./spread
 
 pub type Narrator {
   cast: Cast,
@@ -84,6 +85,15 @@ pub fn Narrator.tell(edit self, edit sheet: Page, from: Int, until: Int) {
       sheet.paragraph(lead + [introduction, memory])
       sheet.paragraph([kindness.mercy.deed])
     }
+  }
+}
+
+// Says where the smell got to in these minutes.
+pub fn Narrator.report_spread(edit self, edit sheet: Page, from: Int, until: Int) {
+  before = @night.minutes[from - 1].air
+  now = @night.minutes[until - 1].air
+  if spread.report(edit @deck, @clock(until - 1), before, now) is some(news) {
+    sheet.paragraph([news])
   }
 }
 

@@ -1,0 +1,64 @@
+// Reports how far the smell has got.
+import random
+import /src/air { Air }
+import /src/hotel { Place }
+import /src/page
+import ./deck { Deck }
+
+// About what an ordinary nose would notice, in whiffs.
+const noticeable = 1000
+
+// Her room is left out, since that's kept for the last chapter.
+const rooms: List<Place> = [
+  :lobby,
+  :lounge,
+  :office,
+  :kitchen,
+  :boiler_room,
+  :first_floor,
+  :second_floor,
+  :guest_room,
+  :third_floor,
+  :stairs,
+  :fourth_floor,
+]
+
+const ducts: List<Place> = [:first_duct, :second_duct, :third_duct, :fourth_duct]
+
+// `before` is how things stood at the last report. Returns none if there's nothing new.
+pub fn report(edit deck: Deck, time: Str, before: Air, now: Air) -> Text? {
+  new_rooms = rooms.filter(place => before.at(place) < noticeable <= now.at(place))
+  new_duct = ducts.last_where(place => before.at(place) < noticeable <= now.at(place))
+  var doings = List<Text>()
+  if not new_rooms.is_empty() {
+    verb = deck.deal("spread", [
+      "let itself into",
+      "taken possession of",
+      "made itself at home in",
+      "checked into",
+      "paid a call on",
+      "put its feet up in",
+      "been shown into",
+    ])
+
+    doings.push("had {verb} {page.listed(new_rooms.map(place => "{place.title}"))}")
+  }
+
+  if new_duct is some(duct) { doings.push("had climbed as far as {duct.title}") }
+  if doings.is_empty() { return none }
+  "By {time} the smell {doings.join(", and ")}."
+}
+
+test "it names the rooms that have just been reached, and the highest duct" {
+  var before = Air.new(), cards = Deck.new(random.new(1))
+  before.release(:lobby, 1000)
+  var now = copy before
+  expect report(edit cards, "7:05", before, now) is none
+
+  for place in [Place.office, :first_duct, :second_duct, :her_room] { now.release(place, 1000) }
+  now.release(:kitchen, 999)
+  text = report(edit cards, "7:05", before, now) else panic("there's news")
+  expect text.starts_with("By 7:05 the smell had ")
+  expect text.ends_with(" the office, and had climbed as far as the second-floor duct.")
+  expect not text.contains("lobby") and not text.contains("her room")
+}
