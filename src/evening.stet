@@ -6,6 +6,7 @@ import ./diary { Diary, Kindness }
 import ./hotel { Draught, Place }
 import ./plot
 import ./route { Route, Scene }
+import ./saucers { Pieces }
 import ./seeds { Seed }
 import ./trouble { Mercy, Plot, Trouble }
 
@@ -19,7 +20,7 @@ const longest_dawdle = 15
 const longest_aftermath = 120
 
 // `ripeness` is the whiffs that the fruit gives off in a breath.
-pub data Setup { cast: Cast, route: Route, plot: Plot, ripeness: Size }
+pub data Setup { cast: Cast, route: Route, plot: Plot, ripeness: Size, pieces: Pieces }
 
 // How things stood at the end of a minute. There's no scene before he sets out or once he's home.
 pub data Snapshot { fruit: Place, scene: Scene?, air: Air }
@@ -55,6 +56,7 @@ pub fn draw_setup(seed: Seed) -> Setup {
     route: route.plan(edit rng),
     plot: plot.for_cast(people),
     ripeness: rng.between(6000, 12_000),
+    pieces: rng.between(14, 19),
   }
 }
 

@@ -16,7 +16,7 @@ fn evening_with(
 ) -> Evening {
   var rng = random.new(seed)
   plot = Plot { scenes: Map.of_pairs(scenes), objections: Map.of_pairs(objections) }
-  run(Setup { cast: cast.draw(rng), route: route.plan(edit rng), plot, ripeness }, rng)
+  run(Setup { cast: cast.draw(rng), route: route.plan(edit rng), plot, ripeness, pieces: 14 }, rng)
 }
 
 fn helpers(evening: Evening) -> List<Role> {

@@ -2,6 +2,6 @@
 import random
 
 pub type Seed = u64
-pub type Purpose = cast | route | evening | fruit | narrator | husband
+pub type Purpose = cast | route | evening | narrator | husband
 
 pub fn stream(seed: Seed, purpose: Purpose) -> random.Rng { random.stream(seed, Int(purpose)) }

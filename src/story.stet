@@ -7,9 +7,6 @@ import ./story/chapters
 import ./story/husband { Husband }
 import ./story/narrator { Narrator }
 
-const his_version = "As he tells it"
-const the_truth = "What happened"
-
 table title(scene: Scene) -> Str {
   :porch          => "The Front Door"
   :desk           => "The Desk"
@@ -21,6 +18,14 @@ table title(scene: Scene) -> Str {
   :last_door      => "The Corridor"
 }
 
+// He always gets the first word. What's written next is the truth.
+fn open_chapter(edit sheet: Page, number: Int, name: Str, account: [Text]) {
+  sheet.heading("{number}. {name}", "-")
+  sheet.label("As he tells it")
+  sheet.paragraph(account)
+  sheet.label("What happened")
+}
+
 pub fn write(seed: Seed) -> Text uses nothing {
   setup = evening.draw_setup(seed)
   night = evening.run(setup, seeds.stream(seed, :evening))
@@ -30,17 +35,19 @@ pub fn write(seed: Seed) -> Text uses nothing {
   sheet.heading("Nobody Noticed the Durian", "=")
   teller.prologue(edit sheet)
 
-  for index, chapter in chapters.cut(setup.route, night) {
-    sheet.heading("{index + 1}. {title(chapter.scene)}", "-")
-    sheet.label(his_version)
+  journey = chapters.cut(setup.route, night)
+  for index, chapter in journey {
     entries = chapters.entries_between(night, chapter.from, chapter.until)
-    sheet.paragraph(old_man.tell(chapter.scene, entries))
-    sheet.label(the_truth)
+    open_chapter(edit sheet, index + 1, title(chapter.scene), old_man.tell(chapter.scene, entries))
     teller.tell(edit sheet, chapter.from, chapter.until)
     teller.report_spread(edit sheet, chapter.from, chapter.until)
   }
 
-  teller.tell(edit sheet, chapters.arrival(night), night.minutes.size)
+  open_chapter(edit sheet, journey.size + 1, "Room {setup.cast.room}", old_man.tell_of_surprise())
+  teller.tell_of_surprise(edit sheet)
+  open_chapter(edit sheet, journey.size + 2, "The Saucers", old_man.tell_of_saucers())
+  teller.tell_of_saucers(edit sheet, setup.pieces)
+
   sheet.paragraph(["(From the night book of the Hotel Perpetua, seed {seed}.)"])
   sheet.text
 }

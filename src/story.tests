@@ -1,3 +1,4 @@
+import ./cast { Role }
 import ./evening { Evening, Setup }
 
 // The story on one line, with the evening that it's about.
@@ -58,4 +59,33 @@ test "the receptionist grew up near an orchard, and that's told before she helps
       expect story[..position(story, kindness.mercy.deed)].count("an orchard") == 1
     }
   }
+}
+
+test "each note that she writes is for something that the story has told" (seed: Seed) {
+  (story, setup, night) = told(seed)
+  var thanked = Set<Role>(), guessable = Set<Role>()
+  for entry in night.diary.entries {
+    :helped(kindness) = entry.what else continue
+    clue = kindness.mercy.clue else continue
+    guessable.add(entry.who)
+    if story.find_bytes("\"{clue.note}\"") is some(at) {
+      expect position(story, kindness.mercy.deed) < at
+      expect story[..at].cut_last('*').1 is some(saucer)
+        and saucer.starts_with(" For {setup.cast.person(entry.who).name}, ")
+
+      expect not thanked.has(entry.who)
+      thanked.add(entry.who)
+    }
+  }
+
+  expect thanked == guessable and story.count("* For ") == thanked.size
+  expect setup.pieces - thanked.size >= 2
+  expect story.contains("That left {page.spelled(setup.pieces - thanked.size)} pieces")
+}
+
+test "she has known since he was four floors below, which isn't told till he's home" (seed: Seed) {
+  (story, setup, _) = told(seed)
+  expect position(story, "ROOM {setup.cast.room}")
+    < position(story, "{setup.cast.wife.name} had known")
+  expect story.contains(", four floors below")
 }

@@ -156,3 +156,36 @@ fn Husband.openings(self, scene: Scene) -> List<Text> {
     ]
   }
 }
+
+pub fn Husband.tell_of_surprise(edit self) -> List<Text> {
+  unveiling = @deck.deal("unveiling", [
+    "I put it on the bed and said that I had been to get my cardigan cleaned. Then I undid the buttons.",
+    "I said, \"It is rather chilly, would you like my cardigan?\" and laid it in her lap.",
+    "I asked her to guess what I had. She guessed a radio. She guessed a cabbage. Then I showed her.",
+  ])
+
+  [
+    "She was at the window with her back to me, and suspected nothing.",
+    unveiling,
+    @deck.deal("triumph", [
+      "Well! I thought she would faint. Fifty-one years, and I can still astonish her.",
+      "You should have seen her face. I have never seen anyone so surprised, even in films.",
+      "She could not speak. Then she called me an old fool, in the voice that means the other thing.",
+    ]),
+  ]
+}
+
+pub fn Husband.tell_of_saucers(edit self) -> List<Text> {
+  [
+    """
+      Naturally she wanted the whole story, and I left nothing out. She asked some odd questions, all
+      about the wrong people. Then she put several good pieces on saucers and set them outside the
+      door.
+      """,
+    @deck.deal("theory", [
+      "I believe she is feeding a cat. I said nothing. One must let people have their little secrets.",
+      "She said it was to cool them. I pointed out the risk, after all my care, but nobody noticed.",
+      "For the spirits of the place, she said. I did not know a hotel had any, but by morning it had all gone.",
+    ]),
+  ]
+}

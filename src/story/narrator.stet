@@ -1,10 +1,13 @@
 // The voice that tells what really happened.
+part ending
+
 import random { Rng }
 import /src/cast { Cast, Role }
 import /src/diary { Entry }
 import /src/evening { Evening }
 import /src/hotel { Place }
 import /src/page { Page }
+import /src/saucers { Pieces, Saucer }
 import ./chapters
 import ./deck { Deck }
 import ./memories { Memory }
