@@ -46,3 +46,37 @@ pub fn share(pieces: Pieces, entries: [Entry]) -> Sharing {
 
   Sharing { kept: pieces - saucers.size, saucers }
 }
+
+// Half a piece, passed on by someone who got a saucer. `entry` is the kindness that it's for.
+pub data Half { from: Role, to: Role, entry: Size }
+
+// Whether this half goes to someone who cleared up after a kindness of the giver's.
+spec fn repays(entries: [Entry], half: Half) -> Bool {
+  half.entry < entries.size
+    and entries[half.entry].who == half.to
+    and entries[half.entry].what is :helped(kindness)
+    and kindness.cause is some(cause)
+    and cause < entries.size
+    and entries[cause].who == half.from
+    and entries[cause].what is :helped(_)
+}
+
+// Helpers know what she can't: who got them out of trouble. Each shares with one who has no saucer.
+pub fn pass_on(entries: [Entry], thanked: [Role]) -> List<Half> {
+  claim every half in result {
+    repays(entries, half) and thanked.has(half.from) and not thanked.has(half.to)
+  }
+
+  var halves = List<Half>()
+  for index, entry in entries {
+    :helped(kindness) = entry.what else continue
+    cause = kindness.cause else continue
+    from = entries[cause].who
+    if entries[cause].what is not :helped(_) { continue }
+    if not thanked.has(from) or thanked.has(entry.who) { continue }
+    if halves.any(half => half.from == from or half.to == entry.who) { continue }
+    halves.push(Half { from, to: entry.who, entry: index })
+  }
+
+  halves
+}

@@ -52,8 +52,18 @@ pub fn Narrator.tell_of_saucers(edit self, edit sheet: Page, pieces: Pieces) {
       """,
   ])
 
-  for saucer in sharing.saucers { sheet.paragraph(@saucer_passages(saucer)) }
-  @tell_of_the_rest(edit sheet, sharing.saucers.map(saucer => saucer.helper))
+  thanked = sharing.saucers.map(saucer => saucer.helper)
+  halves = saucers.pass_on(@night.diary.entries, thanked)
+  for saucer in sharing.saucers {
+    outcome = match halves.first_where(half => half.from == saucer.helper) {
+      some(half) => @sharing_of(half)
+      none => @echo(saucer.helper)
+    }
+
+    sheet.paragraph(@saucer_passages(saucer) + [outcome])
+  }
+
+  @tell_of_the_rest(edit sheet, thanked + halves.map(half => half.to))
 
   closing = @deck.deal("closing", [
     """
@@ -86,12 +96,21 @@ fn Narrator.saucer_passages(self, saucer: Saucer) -> List<Text> {
     @night.diary.entries[saucer.entry].what else panic("a saucer is for a kindness")
   clue = kindness.mercy.clue else panic("a saucer is for what she could guess")
   person = @cast.person(saucer.helper)
-  [
-    "* For {person.name}, {person.title}.",
-    clue.guess,
-    "She wrote, \"{clue.note}\"",
-    @echo(saucer.helper),
-  ]
+  ["* For {person.name}, {person.title}.", clue.guess, "She wrote, \"{clue.note}\""]
+}
+
+fn Narrator.sharing_of(edit self, half: Half) -> Text {
+  giver = @cast.person(half.from)
+  receiver = @names([half.to])
+  time = @clock(@night.diary.entries[half.entry].minute)
+  gesture = @deck.deal("half", [
+    "{giver.name} cut it in two and took half to {receiver}, for services at {time}.",
+    "{giver.name} knew of a debt that she didn't, and half of it went to {receiver}.",
+    "{giver.name} ate half, and left the rest where {receiver} would find it.",
+    "{giver.name} went looking for {receiver}, who had cleared up afterward, with two forks.",
+  ])
+
+  "{gesture} {@echo(half.to)}"
 }
 
 fn Narrator.echo(self, role: Role) -> Text {

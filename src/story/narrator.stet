@@ -7,7 +7,7 @@ import /src/diary { Entry }
 import /src/evening { Evening }
 import /src/hotel { Place }
 import /src/page { Page }
-import /src/saucers { Pieces, Saucer }
+import /src/saucers { Half, Pieces, Saucer }
 import ./chapters
 import ./deck { Deck }
 import ./memories { Memory }
