@@ -46,15 +46,22 @@ const number_words = """
   seventeen eighteen nineteen
   """
 
+const tens_words = "twenty thirty forty fifty sixty seventy eighty ninety"
+
+// In words up to ninety-nine, and then in digits.
 pub fn spelled(number: Int) -> Text {
-  if number_words.words().get(number) is some(word) { word } else { "{number}" }
+  if number_words.words().get(number) is some(word) { return word }
+  tens = tens_words.words().get(number / 10 - 2) else return "{number}"
+  if number % 10 == 0 { tens } else { "{tens}-{spelled(number % 10)}" }
 }
 
 expect flowed("he ran.\n  she said, \"No.\" they sat. \"Why?\" she asked.")
   == "He ran. She said, \"No.\" They sat. \"Why?\" she asked."
 
 expect [listed([]), listed(["a"]), listed(["a", "b", "c"])] == ["", "a", "a, b and c"]
-expect [spelled(2), spelled(19), spelled(20)] == ["two", "nineteen", "20"]
+
+expect [2, 19, 20, 47, 100].map(n => spelled(n))
+  == ["two", "nineteen", "twenty", "forty-seven", "100"]
 
 test "a paragraph is wrapped, and loses no word" {
   var page = Page.new()

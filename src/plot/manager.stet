@@ -149,7 +149,7 @@ fn cat_wanted(cast: Cast) -> Trouble {
           """,
         account: "I heard a cat. They should not allow animals in a hotel; it is unhygienic.",
         clue: Clue {
-          guess: "She had heard the cat as well, and it had been in B flat.",
+          guess: "She had heard a cat, and it had been in B flat.",
           note: "For the cat.",
         },
       },

@@ -8,7 +8,7 @@ pub fn crowd_coming(cast: Cast) -> Trouble {
     place: :lobby,
     setup: """
       Eleven {cast.party} had come out of the bar and were making for the old man's elevator, which
-      is the size of a wardrobe. The one in front had already begun to frown and lift her nose.
+      is the size of a wardrobe. The one in front had already begun to frown and sniff.
       """,
     mercies: [
       Mercy {

@@ -159,7 +159,7 @@ fn Husband.openings(self, scene: Scene) -> List<Text> {
 
 pub fn Husband.tell_of_surprise(edit self) -> List<Text> {
   unveiling = @deck.deal("unveiling", [
-    "I put it on the bed and said that I had been to get my cardigan cleaned. Then I undid the buttons.",
+    "I said that I had been to get my cardigan cleaned. Then I undid the buttons, one by one.",
     "I said, \"It is rather chilly, would you like my cardigan?\" and laid it in her lap.",
     "I asked her to guess what I had. She guessed a radio. She guessed a cabbage. Then I showed her.",
   ])

@@ -139,7 +139,7 @@ fn of_anyone(who: Str, whose: Str, person: Person) -> List<Memory> {
         As a child {who} had put on a magic show with the rabbit plainly visible throughout, and {his}
         aunt had screamed with amazement.
         """,
-      "said, though there was nobody there, \"Well, where did that come from?\"",
+      "came upon it in the corridor, and gave a small scream of amazement",
     ),
     memory(
       """

@@ -130,11 +130,11 @@ fn Narrator.whiff(edit self, entry: Entry, now: Int) -> Text {
   who = "{person.name}, {person.title},"
   time = @clock(entry.minute)
   way = way_into(entry.place)
-  if entry.minute == now {
+  if entry.minute == now and entry.place == @night.minutes[now].fruit {
     return @deck.deal("fresh whiff", [
       "The smell reached {who} like a hand laid on the face.",
       "{who} breathed in once, and knew everything.",
-      "{who} got the whole of it at a range of two feet.",
+      "{who} got the smell all at once, with no warning.",
     ])
   }
 
@@ -162,12 +162,14 @@ fn Narrator.whisper(edit self, entry: Entry, by: Role, from: Place) -> Text {
   person = @cast.person(entry.who)
   teller = @cast.person(by).name
   time = @clock(entry.minute)
+
+  // The teller may not have seen him, so these say only what a nose could work out.
   words = @deck.deal("words", [
-    "Durian. The old gentleman. He thinks we don't know.",
+    "Durian. It'll be the old gentleman. We don't know.",
     "It's for the lady in {@cast.room}. You can't smell anything.",
     "There is no durian in this hotel, and it needs your help.",
-    "Cardigan. Durian. Not a word.",
-    "He's come all the way from the market with no coat on.",
+    "Somebody is bringing {@cast.room} a durian. Not a word.",
+    "Whatever you smell in the next half hour, you don't.",
   ])
 
   means = if from == entry.place {

@@ -25,6 +25,21 @@ const rooms: List<Place> = [
 
 const ducts: List<Place> = [:first_duct, :second_duct, :third_duct, :fourth_duct]
 
+fn is_corridor(place: Place) -> Bool {
+  place is :first_floor | :second_floor | :third_floor | :fourth_floor
+}
+
+// Several corridors are counted, since they're dull to list.
+fn named(places: [Place]) -> Text {
+  corridors = places.count(place => is_corridor(place))
+  if corridors < 2 { return page.listed(places.map(place => "{place.title}")) }
+  others = places.filter(place => not is_corridor(place)).map(place => "{place.title}")
+  page.listed(others + ["{page.spelled(corridors)} floors of corridor"])
+}
+
+expect named([:lobby, :first_floor]) == "the lobby and the first-floor corridor"
+expect named([:first_floor, :third_floor, :stairs]) == "the stairwell and two floors of corridor"
+
 // `before` is how things stood at the last report. Returns none if there's nothing new.
 pub fn report(edit deck: Deck, time: Str, before: Air, now: Air) -> Text? {
   new_rooms = rooms.filter(place => before.at(place) < noticeable <= now.at(place))
@@ -41,7 +56,7 @@ pub fn report(edit deck: Deck, time: Str, before: Air, now: Air) -> Text? {
       "been shown into",
     ])
 
-    doings.push("had {verb} {page.listed(new_rooms.map(place => "{place.title}"))}")
+    doings.push("had {verb} {named(new_rooms)}")
   }
 
   if new_duct is some(duct) { doings.push("had climbed as far as {duct.title}") }
