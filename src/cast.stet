@@ -72,13 +72,13 @@ table Couple | husband: Str  | wife: Str      | home: Str {
 }
 
 const men = """
-  Anton Bashir Casimir Desmond Emeka Fergus Goran Hamid Ignacio Jonas Kwame Laszlo Matteo Nikos Osman
-  Pavel Rafael Sandor Tomas Wendell Yusuf
+  Anton Bashir Casimir Desmond Emeka Fergus Goran Hamid Ignacio Jonas Kwame Laszlo Matteo Nikos
+  Osman Pavel Rafael Sandor Tomas Wendell Yusuf
   """
 
 const women = """
-  Agnes Beatriz Celeste Dagny Esi Farida Greta Halina Imelda Josefa Katya Lucia Marguerite Nadia Odile
-  Pilar Rosalind Signe Thandi Vera Zofia
+  Agnes Beatriz Celeste Dagny Esi Farida Greta Halina Imelda Josefa Katya Lucia Marguerite Nadia
+  Odile Pilar Rosalind Signe Thandi Vera Zofia
   """
 
 // The receptionist always comes from durian country.
@@ -86,8 +86,8 @@ const orchard_women = "Noor Mei Dara Ratna Luz Anjali Suda Linh Wati Kanya"
 const girls = "Pia Tilly Mina Dot Effie Lulu Bea Nell"
 
 const surnames = """
-  Ashby Brandt Crewe Dufresne Eklund Fairweather Grimaldi Haldane Ibbotson Kessler Lindqvist Mortlake
-  Novak Okonedo Pruitt Quill Rasmussen Strand Thorne Voss
+  Ashby Brandt Crewe Dufresne Eklund Fairweather Grimaldi Haldane Ibbotson Kessler Lindqvist
+  Mortlake Novak Okonedo Pruitt Quill Rasmussen Strand Thorne Voss
   """
 
 const passengers: List<Text> = [

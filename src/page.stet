@@ -42,8 +42,8 @@ pub fn listed(items: [Text]) -> Text {
 }
 
 const number_words = """
-  no one two three four five six seven eight nine ten eleven twelve thirteen fourteen fifteen sixteen
-  seventeen eighteen nineteen
+  no one two three four five six seven eight nine ten eleven twelve thirteen fourteen fifteen
+  sixteen seventeen eighteen nineteen
   """
 
 const tens_words = "twenty thirty forty fifty sixty seventy eighty ninety"

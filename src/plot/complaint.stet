@@ -66,7 +66,8 @@ fn drains_reported(cast: Cast) -> Trouble {
     ties_up: :neighbor,
     setup: """
       Having been told it was the drains, {cast.neighbor.name} had brought out a chair and was
-      waiting to see them mended. They were the best drains in the city, and one person's life's work.
+      waiting to see them mended. They were the best drains in the city, and one person's life's
+      work.
       """,
     mercies: [
       Mercy {
@@ -92,7 +93,9 @@ fn drains_reported(cast: Cast) -> Trouble {
           {cast.neighbor.name} that this was where drains were turned off.
           """,
         clue: Clue {
-          guess: "The grille over her bed had hummed since the day they came, and tonight it stopped.",
+          guess: """
+            The grille over her bed had hummed since the day they came, and tonight it stopped.
+            """,
           note: "For whoever has charge of the wind.",
         },
         effect: :shuts(:lobby_duct),
@@ -158,8 +161,8 @@ fn soup_ordered(cast: Cast) -> Trouble {
     place: :kitchen,
     ties_up: :neighbor,
     setup: """
-      {cast.neighbor.name}, who could not bear to be left out of a very few guests, had rung down and
-      ordered {cast.maid.name}'s soup.
+      {cast.neighbor.name}, who could not bear to be left out of a very few guests, had rung down
+      and ordered {cast.maid.name}'s soup.
       """,
     mercies: [
       Mercy {

@@ -132,8 +132,8 @@ fn bare_table(cast: Cast) -> Trouble {
   Trouble {
     place: :lobby,
     setup: """
-      The lilies had been in the middle of the lobby for a reason. It was the size of a dinner plate,
-      and {cast.porter.name} had made it in March, with a hot samovar.
+      The lilies had been in the middle of the lobby for a reason. It was the size of a dinner
+      plate, and {cast.porter.name} had made it in March, with a hot samovar.
       """,
     mercies: [
       Mercy {

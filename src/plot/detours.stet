@@ -6,30 +6,33 @@ pub fn wrong_door(cast: Cast) -> Trouble {
   Trouble {
     place: :third_floor,
     setup: """
-      He had pressed the wrong button with his elbow. With the bundle balanced on a fire extinguisher,
-      he was now working his key into the door of a light sleeper who had a black belt.
+      He had pressed the wrong button with his elbow. With the bundle balanced on a fire
+      extinguisher, he was now working his key into the door of a light sleeper who had a black
+      belt.
       """,
     mercies: [
       Mercy {
         helper: :maid,
         deed: """
-          It would have shamed him to be told, so {cast.maid.name} told her trolley. "Well, trolley,"
-          she said, "that's the THIRD floor done. And the FOURTH is just up those stairs."
+          It would have shamed him to be told, so {cast.maid.name} told her trolley. "Well,
+          trolley," she said, "that's the THIRD floor done. And the FOURTH is just up those stairs."
           """,
         account: """
           There is a maid there who talks to her trolley. One can pick up a great deal of
           intelligence from such people.
           """,
         clue: Clue {
-          guess: "The maid had done their room every day, and had never said a word to that trolley.",
+          guess: """
+            The maid had done their room every day, and had never said a word to that trolley.
+            """,
           note: "For you and the trolley.",
         },
       },
       Mercy {
         helper: :engineer,
         deed: """
-          {cast.engineer.name} unscrewed the big brass 3 from the wall by the stairs, carried it to a
-          spot a foot from the old man's face, and polished it there until he saw it.
+          {cast.engineer.name} unscrewed the big brass 3 from the wall by the stairs, carried it to
+          a spot a foot from the old man's face, and polished it there until he saw it.
           """,
         account: """
           A workman was cleaning a large number 3, which confirmed what I already suspected.
@@ -54,16 +57,18 @@ pub fn out_of_breath(cast: Cast) -> Trouble {
       Mercy {
         helper: :porter,
         deed: """
-          To offer to carry it would have been to notice it. {cast.porter.name} came up with the first
-          seat he had been able to lay hands on, set it down behind the old man's knees, said, "Now
-          what did I want that for?" and went away.
+          To offer to carry it would have been to notice it. {cast.porter.name} came up with the
+          first seat he had been able to lay hands on, set it down behind the old man's knees, said,
+          "Now what did I want that for?" and went away.
           """,
         account: """
           The porter came by with a piano stool and forgot what it was for. I sat on it, to keep it
           from being stolen.
           """,
         clue: Clue {
-          guess: "She knew how many stairs he had in him, and the stool had been on the last of them.",
+          guess: """
+            She knew how many stairs he had in him, and the stool had been on the last of them.
+            """,
           note: "I know what you wanted it for.",
         },
         leads_to: no_stool(cast),
@@ -71,13 +76,13 @@ pub fn out_of_breath(cast: Cast) -> Trouble {
       Mercy {
         helper: :maid,
         deed: """
-          {cast.maid.name} dropped a bale of clean towels on the landing, just the height of a chair,
-          and asked whether he would be so good as to hold it down for her while she counted
+          {cast.maid.name} dropped a bale of clean towels on the landing, just the height of a
+          chair, and asked whether he would be so good as to hold it down for her while she counted
           something.
           """,
         account: """
-          The maid needed someone to sit on some towels. I could ill spare the time, but one likes to
-          help.
+          The maid needed someone to sit on some towels. I could ill spare the time, but one likes
+          to help.
           """,
         clue: Clue {
           guess: "In fifty years of keeping house she had never known a towel try to get up.",
@@ -96,7 +101,9 @@ pub fn out_of_breath(cast: Cast) -> Trouble {
           it, with rests. At my age!
           """,
         clue: Clue {
-          guess: "Ninety seconds, she thought. It takes him longer than that to get out of a chair.",
+          guess: """
+            Ninety seconds, she thought. It takes him longer than that to get out of a chair.
+            """,
           note: "For the longest ninety seconds in the hotel.",
         },
       },
@@ -109,18 +116,20 @@ fn no_stool(cast: Cast) -> Trouble {
   Trouble {
     place: :lounge,
     setup: """
-      The seat that {cast.porter.name} had taken upstairs was the piano stool. He had taken it during
-      a bow.
+      The seat that {cast.porter.name} had taken upstairs was the piano stool. He had taken it
+      during a bow.
       """,
     mercies: [
       Mercy {
         helper: :pianist,
         deed: """
-          {pianist.name} sat down on nothing, and stayed there, and played the whole of a nocturne on
-          the strength of {pianist.his} thighs. It was thought to be unusually full of feeling.
+          {pianist.name} sat down on nothing, and stayed there, and played the whole of a nocturne
+          on the strength of {pianist.his} thighs. It was thought to be unusually full of feeling.
           """,
         clue: Clue {
-          guess: "If the stool had been on the stairs, then what had that poor pianist been sitting on?",
+          guess: """
+            If the stool had been on the stairs, then what had that poor pianist been sitting on?
+            """,
           note: "You may sit down now.",
         },
       },

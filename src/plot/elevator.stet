@@ -18,8 +18,8 @@ pub fn shut_in(cast: Cast) -> Trouble {
           beg your pardon," {guest.he} said. "It's my cheese." The briefcase held a toothbrush.
           """,
         account: """
-          And here is a strange thing: my companion was carrying a cheese! A shocking one. I was very
-          gracious about it.
+          And here is a strange thing: my companion was carrying a cheese! A shocking one. I was
+          very gracious about it.
           """,
         clue: Clue {
           guess: "There is no such cheese. She had never been to France, but she was sure of it.",
@@ -31,8 +31,8 @@ pub fn shut_in(cast: Cast) -> Trouble {
         helper: :passenger,
         deed: """
           {guest.name} turned to the framed certificate of inspection and read it, breathing through
-          {guest.his} mouth, with tears running down {guest.his} face. On reaching the end {guest.he}
-          began again.
+          {guest.his} mouth, with tears running down {guest.his} face. On reaching the end
+          {guest.he} began again.
           """,
         account: """
           My companion read the safety certificate the whole way up, and wept. One never knows what
@@ -85,8 +85,8 @@ fn cheese_declared(cast: Cast) -> Trouble {
   Trouble {
     place: :kitchen,
     setup: """
-      The elevator has a speaking tube, and {cast.passenger.name}'s confession had gone down it. Under
-      Rule 10, cheese must be surrendered to the kitchen. There was now a form, and no cheese.
+      The elevator has a speaking tube, and {cast.passenger.name}'s confession had gone down it.
+      Under Rule 10, cheese must be surrendered to the kitchen. There was now a form, and no cheese.
       """,
     mercies: [
       Mercy {
@@ -147,10 +147,12 @@ fn couple_stranded(cast: Cast) -> Trouble {
         helper: :pianist,
         place: :lounge,
         deed: """
-          {cast.pianist.name}, who had played at their wedding, opened the lounge door wide and played
-          it again. On the first floor somebody stopped in the middle of a sentence.
+          {cast.pianist.name}, who had played at their wedding, opened the lounge door wide and
+          played it again. On the first floor somebody stopped in the middle of a sentence.
           """,
-        account: "Someone was playing a wedding waltz. I thought of ours, but kept my mind on the job.",
+        account: """
+          Someone was playing a wedding waltz. I thought of ours, but kept my mind on the job.
+          """,
         clue: Clue {
           guess: "A waltz had come up the stairs, played much louder than a waltz needs to be.",
           note: "We had that one too.",

@@ -20,15 +20,17 @@ pub fn no_hand_free(cast: Cast) -> Trouble {
           {manager.name} had been put off as long as a manager can be, and had followed the smell up
           four floors with the book of fines open. {manager.he} looked at the shirtsleeves.
           {manager.he} put the book under one arm. "Allow me to hold your cardigan, sir,"
-          {manager.he} said, and took the full weight of it, thorns and all, without a sound. "What a
-          lovely soft wool."
+          {manager.he} said, and took the full weight of it, thorns and all, without a sound. "What
+          a lovely soft wool."
           """,
         account: """
           And who should hold it for me but the manager! In person! With both hands! I had to bite
           my cheek.
           """,
         clue: Clue {
-          guess: "Nobody could hold that cardigan for one second and believe that it was a cardigan.",
+          guess: """
+            Nobody could hold that cardigan for one second and believe that it was a cardigan.
+            """,
           note: "Iodine for the hands, and this for the rest. Rule 9 is a very good rule.",
         },
       },
@@ -37,9 +39,9 @@ pub fn no_hand_free(cast: Cast) -> Trouble {
         weight: 2.0,
         deed: """
           It was {guest.name}, who had believed none of it, and had tracked the thing down at last,
-          and had a speech ready. Through the door came the sound of someone humming, a long way from
-          home. "You've dropped your key," {guest.he} said, and fished it out of his pocket, and turned
-          it in the lock for him, and went to bed.
+          and had a speech ready. Through the door came the sound of someone humming, a long way
+          from home. "You've dropped your key," {guest.he} said, and fished it out of his pocket,
+          and turned it in the lock for him, and went to bed.
           """,
         account: """
           A person in a dressing gown came and did the key, and seemed about to say something, and
@@ -53,8 +55,9 @@ pub fn no_hand_free(cast: Cast) -> Trouble {
       Mercy {
         helper: :maid,
         deed: """
-          {cast.maid.name} unlocked {cast.room} with her passkey, said, "Oh, silly me, I've done this
-          one," and walked off down the corridor studying a pillowcase, leaving the door an inch ajar.
+          {cast.maid.name} unlocked {cast.room} with her passkey, said, "Oh, silly me, I've done
+          this one," and walked off down the corridor studying a pillowcase, leaving the door an
+          inch ajar.
           """,
         account: "Then the maid unlocked our door by mistake. I shall leave her something anyway.",
         clue: Clue {

@@ -46,13 +46,13 @@ pub fn cardigan_slips(cast: Cast) -> Trouble {
       Mercy {
         helper: :pianist,
         deed: """
-          {cast.pianist.name} crashed into "Happy Birthday," aiming it with {cast.pianist.his} chin at
-          a man alone in the far corner. Every head turned that way. The old man woke, and covered
-          up the fruit, and joined in.
+          {cast.pianist.name} crashed into "Happy Birthday," aiming it with {cast.pianist.his} chin
+          at a man alone in the far corner. Every head turned that way. The old man woke, and
+          covered up the fruit, and joined in.
           """,
         account: """
-          It happened to be someone's birthday, so they were all facing the other way. He looked very
-          surprised, poor man. I sang, to avoid suspicion.
+          It happened to be someone's birthday, so they were all facing the other way. He looked
+          very surprised, poor man. I sang, to avoid suspicion.
           """,
         clue: Clue {
           guess: "She thought that a man is not usually surprised by the date of his own birthday.",
@@ -76,16 +76,17 @@ fn no_pudding(cast: Cast) -> Trouble {
       Mercy {
         helper: :cook,
         deed: """
-          {cast.cook.name} walked past the chair with something wrapped in a tea towel, and walked on
-          without it. It was the second thing smuggled through the lounge that evening, and
-          it had a cherry on top.
+          {cast.cook.name} walked past the chair with something wrapped in a tea towel, and walked
+          on without it. It was the second thing smuggled through the lounge that evening, and it
+          had a cherry on top.
           """,
       },
       Mercy {
         helper: :porter,
         deed: """
-          {cast.porter.name} informed her mother that a piece of luggage had come for the young lady,
-          and that he was obliged to deliver it. It was a trifle. He had tied a label to the spoon.
+          {cast.porter.name} informed her mother that a piece of luggage had come for the young
+          lady, and that he was obliged to deliver it. It was a trifle. He had tied a label to the
+          spoon.
           """,
       },
     ],
@@ -96,8 +97,9 @@ fn birthday_man(cast: Cast) -> Trouble {
   Trouble {
     place: :lounge,
     setup: """
-      The man at whom {cast.pianist.name} had aimed "Happy Birthday" was born in June. But nobody had
-      sung to him for nineteen years, and he had begun to look toward the door that cakes come through.
+      The man at whom {cast.pianist.name} had aimed "Happy Birthday" was born in June. But nobody
+      had sung to him for nineteen years, and he had begun to look toward the door that cakes come
+      through.
       """,
     mercies: [
       Mercy {
@@ -110,8 +112,8 @@ fn birthday_man(cast: Cast) -> Trouble {
       Mercy {
         helper: :receptionist,
         deed: """
-          {cast.receptionist.name} corrected his date of birth in the register, and brought him a card
-          signed by the whole staff in her handwriting. He said he hadn't thought anyone would
+          {cast.receptionist.name} corrected his date of birth in the register, and brought him a
+          card signed by the whole staff in her handwriting. He said he hadn't thought anyone would
           remember.
           """,
       },

@@ -9,8 +9,8 @@ pub fn manager_stirs(cast: Cast) -> Trouble {
     place: :office,
     ties_up: :manager,
     setup: """
-      {manager.he} had written Rule 9 {manager.him}self. {manager.he} had now found the book of fines,
-      and a pen that worked, and was putting on {manager.his} jacket.
+      {manager.he} had written Rule 9 {manager.him}self. {manager.he} had now found the book of
+      fines, and a pen that worked, and was putting on {manager.his} jacket.
       """,
     mercies: [
       Mercy {
@@ -30,9 +30,13 @@ pub fn manager_stirs(cast: Cast) -> Trouble {
           the highest flame and stood with folded arms, watching it happen. {manager.name} came out
           of the office, hesitated between two smells, and chose the one that was on fire.
           """,
-        account: "I regret to say that the kitchen was burning something. It quite spoiled the air.",
+        account: """
+          I regret to say that the kitchen was burning something. It quite spoiled the air.
+          """,
         clue: Clue {
-          guess: "She had smelled onions burning, and could tell that it was being done by an expert.",
+          guess: """
+            She had smelled onions burning, and could tell that it was being done by an expert.
+            """,
           note: "I am sorry about your pan.",
         },
         leads_to: smoke_alarm(cast),
@@ -51,12 +55,14 @@ pub fn manager_stirs(cast: Cast) -> Trouble {
         place: :lounge,
         deed: """
           There is a tango that {manager.name} has asked never to hear again, for reasons connected
-          with Lisbon. {cast.pianist.name} played it, with all the repeats. The office door, which had
-          opened, slowly closed.
+          with Lisbon. {cast.pianist.name} played it, with all the repeats. The office door, which
+          had opened, slowly closed.
           """,
         account: "The piano was playing a tango, and I may have taken a corner with some style.",
         clue: Clue {
-          guess: "A tango had come up through the building, and it had plainly been aimed at someone.",
+          guess: """
+            A tango had come up through the building, and it had plainly been aimed at someone.
+            """,
           note: "Whoever it was for, it worked.",
         },
       },
@@ -83,9 +89,9 @@ fn signed_unread(cast: Cast) -> Trouble {
       Mercy {
         helper: :engineer,
         deed: """
-          {cast.engineer.name} fished it out of the mailbox with a drain rod and some chewing gum, and
-          put it in the boiler. {cast.engineer.he} had one of {cast.engineer.his} own somewhere, and
-          put that in too.
+          {cast.engineer.name} fished it out of the mailbox with a drain rod and some chewing gum,
+          and put it in the boiler. {cast.engineer.he} had one of {cast.engineer.his} own somewhere,
+          and put that in too.
           """,
       },
     ],
@@ -104,20 +110,22 @@ fn smoke_alarm(cast: Cast) -> Trouble {
       Mercy {
         helper: :engineer,
         deed: """
-          {cast.engineer.name} had the wire off in forty seconds, and announced over the loudspeakers
-          that this had been a test, and that everyone had passed.
+          {cast.engineer.name} had the wire off in forty seconds, and announced over the
+          loudspeakers that this had been a test, and that everyone had passed.
           """,
         account: "There was a fire drill of some kind, and I am told that I passed.",
         clue: Clue {
-          guess: "Nobody tests a fire bell at dinnertime, and nobody is so out of breath from a test.",
+          guess: """
+            Nobody tests a fire bell at dinnertime, and nobody is so out of breath from a test.
+            """,
           note: "You passed also.",
         },
       },
       Mercy {
         helper: :doorman,
         deed: """
-          {cast.doorman.name} got up on the pastry table, took off his great braided coat, and fanned
-          the smoke out of the back door with it like a man fighting a bull.
+          {cast.doorman.name} got up on the pastry table, took off his great braided coat, and
+          fanned the smoke out of the back door with it like a man fighting a bull.
           """,
         effect: :opens(hotel.draught(:kitchen, :street, 30)),
       },

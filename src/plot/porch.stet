@@ -40,7 +40,9 @@ pub fn parcel_at_the_door(cast: Cast) -> Trouble {
           The doorman opened both doors for me and complained of the heat. I think he may drink.
           """,
         clue: Clue {
-          guess: "She looked at the sleet on the window, and thought about a man who felt the heat.",
+          guess: """
+            She looked at the sleet on the window, and thought about a man who felt the heat.
+            """,
           note: "This is very warming. Button your coat.",
         },
         effect: :opens(hotel.draught(:lobby, :street, 15)),

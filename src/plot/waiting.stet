@@ -23,7 +23,9 @@ pub fn crowd_coming(cast: Cast) -> Trouble {
           But the porter had got his foot stuck in the other elevator, and they all went to look.
           """,
         clue: Clue {
-          guess: "That porter had been working those doors for years, and had never been stuck in one.",
+          guess: """
+            That porter had been working those doors for years, and had never been stuck in one.
+            """,
           note: "For the foot.",
         },
         leads_to: crowd_stuck(cast),
@@ -32,8 +34,8 @@ pub fn crowd_coming(cast: Cast) -> Trouble {
         helper: :porter,
         deed: """
           {porter.name}, who had never dropped a bag in his life, chose his spot and overturned the
-          whole luggage cart. It made a wall about waist high. He apologized across it to each of the
-          {cast.party} individually.
+          whole luggage cart. It made a wall about waist high. He apologized across it to each of
+          the {cast.party} individually.
           """,
         account: """
           But the porter, a clumsy fellow, upset his cart right between us. I shall not report him.
@@ -84,12 +86,16 @@ fn crowd_stuck(cast: Cast) -> Trouble {
         helper: :pianist,
         deed: """
           {cast.pianist.name} wheeled the piano up to the shaft and took requests. By the second
-          chorus the {cast.party} had sorted themselves into parts, and when the car moved again they
-          were sorry.
+          chorus the {cast.party} had sorted themselves into parts, and when the car moved again
+          they were sorry.
           """,
-        account: "I could hear singing in the other shaft. Some people have nothing on their minds.",
+        account: """
+          I could hear singing in the other shaft. Some people have nothing on their minds.
+          """,
         clue: Clue {
-          guess: "She had heard a piano in an elevator shaft, and pianos do not go there by themselves.",
+          guess: """
+            She had heard a piano in an elevator shaft, and pianos do not go there by themselves.
+            """,
           note: "For the concert in the wall.",
         },
       },
@@ -101,8 +107,8 @@ fn case_burst(cast: Cast) -> Trouble {
   Trouble {
     place: :lobby,
     setup: """
-      One of the cases on {cast.porter.name}'s cart had belonged to a button salesman, and had burst.
-      There were four thousand, in order of size, and the salesman was finishing his dinner.
+      One of the cases on {cast.porter.name}'s cart had belonged to a button salesman, and had
+      burst. There were four thousand, in order of size, and the salesman was finishing his dinner.
       """,
     mercies: [
       Mercy {
@@ -116,8 +122,8 @@ fn case_burst(cast: Cast) -> Trouble {
       Mercy {
         helper: :cook,
         deed: """
-          {cast.cook.name} brought out the kitchen's five sieves, coarse to fine, and had them graded
-          in three minutes. The salesman has since wondered why his samples smell of flour.
+          {cast.cook.name} brought out the kitchen's five sieves, coarse to fine, and had them
+          graded in three minutes. The salesman has since wondered why his samples smell of flour.
           """,
       },
     ],
@@ -142,8 +148,8 @@ fn rumor(cast: Cast) -> Trouble {
       Mercy {
         helper: :receptionist,
         deed: """
-          {cast.receptionist.name} said that His Excellency never gave autographs in person, and went
-          into the back. She came out with eleven, each different.
+          {cast.receptionist.name} said that His Excellency never gave autographs in person, and
+          went into the back. She came out with eleven, each different.
           """,
       },
     ],

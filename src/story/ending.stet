@@ -10,7 +10,10 @@ pub fn Narrator.tell_of_surprise(edit self, edit sheet: Page) {
   fruit = @night.minutes[smelled.minute].fruit
   verdict = @deck.deal("verdict", [
     "By the next breath she knew which side of the hill it had grown on.",
-    "It was one thread in the warm air from the grille, and she stood on the bed to be nearer to it.",
+    """
+      It was one thread in the warm air from the grille, and she stood on the bed to be nearer to
+      it.
+      """,
     "She knew that it was a day past its best, and that he had paid too much.",
   ])
 
@@ -31,7 +34,10 @@ pub fn Narrator.tell_of_surprise(edit self, edit sheet: Page) {
   performance = @deck.deal("performance", [
     "She put both hands to her mouth. \"But how?\" she said. \"In this hotel? And nobody knew?\"",
     "She gave a small scream, and thought it a little too much, but he seemed to want another.",
-    "She had meant to say, \"What can it be?\" But she saw his bare arms, and the rest was not acting.",
+    """
+      She had meant to say, "What can it be?" But she saw his bare arms, and the rest was not
+      acting.
+      """,
   ])
 
   sheet.paragraph(["{@clock(arrival)}. She let him get to the last button.", performance])
@@ -71,13 +77,13 @@ pub fn Narrator.tell_of_saucers(edit self, edit sheet: Page, pieces: Pieces) {
       almost too warm. She wore the cardigan. It has never been washed.
       """,
     """
-      He said that he wasn't hungry, so that she would have more, and she believed him, and left half
-      of each piece where he could finish it to save waste.
+      He said that he wasn't hungry, so that she would have more, and she believed him, and left
+      half of each piece where he could finish it to save waste.
       """,
     """
-      She ate the first with her eyes shut, and for as long as it lasted the traffic outside was rain
-      on a tin roof in {@cast.home}. "And nobody noticed?" she said. "Nobody," he said. "Tell it
-      again," she said.
+      She ate the first with her eyes shut, and for as long as it lasted the traffic outside was
+      rain on a tin roof in {@cast.home}. "And nobody noticed?" she said. "Nobody," he said. "Tell
+      it again," she said.
       """,
     """
       They ate them slowly, side by side on the edge of the bath. In the morning she asked for

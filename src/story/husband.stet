@@ -150,8 +150,8 @@ fn Husband.openings(self, scene: Scene) -> List<Text> {
         third to work the key. I could not knock, as it was a surprise.
         """,
       """
-        So I came to {@cast.room}. The key was in my trouser pocket, and I found that if I let go with
-        either hand I should lose a foot. I stood and considered the problem.
+        So I came to {@cast.room}. The key was in my trouser pocket, and I found that if I let go
+        with either hand I should lose a foot. I stood and considered the problem.
         """,
     ]
   }
@@ -161,7 +161,10 @@ pub fn Husband.tell_of_surprise(edit self) -> List<Text> {
   unveiling = @deck.deal("unveiling", [
     "I said that I had been to get my cardigan cleaned. Then I undid the buttons, one by one.",
     "I said, \"It is rather chilly, would you like my cardigan?\" and laid it in her lap.",
-    "I asked her to guess what I had. She guessed a radio. She guessed a cabbage. Then I showed her.",
+    """
+      I asked her to guess what I had. She guessed a radio. She guessed a cabbage. Then I showed
+      her.
+      """,
   ])
 
   [
@@ -170,7 +173,10 @@ pub fn Husband.tell_of_surprise(edit self) -> List<Text> {
     @deck.deal("triumph", [
       "Well! I thought she would faint. Fifty-one years, and I can still astonish her.",
       "You should have seen her face. I have never seen anyone so surprised, even in films.",
-      "She could not speak. Then she called me an old fool, in the voice that means the other thing.",
+      """
+        She could not speak. Then she called me an old fool, in the voice that means the other
+        thing.
+        """,
     ]),
   ]
 }
@@ -178,14 +184,22 @@ pub fn Husband.tell_of_surprise(edit self) -> List<Text> {
 pub fn Husband.tell_of_saucers(edit self) -> List<Text> {
   [
     """
-      Naturally she wanted the whole story, and I left nothing out. She asked some odd questions, all
-      about the wrong people. Then she put several good pieces on saucers and set them outside the
-      door.
+      Naturally she wanted the whole story, and I left nothing out. She asked some odd questions,
+      all about the wrong people. Then she put several good pieces on saucers and set them outside
+      the door.
       """,
     @deck.deal("theory", [
-      "I believe she is feeding a cat. I said nothing. One must let people have their little secrets.",
-      "She said it was to cool them. I pointed out the risk, after all my care, but nobody noticed.",
-      "For the spirits of the place, she said. I did not know a hotel had any, but by morning it had all gone.",
+      """
+        I believe she is feeding a cat. I said nothing. One must let people have their little
+        secrets.
+        """,
+      """
+        She said it was to cool them. I pointed out the risk, after all my care, but nobody noticed.
+        """,
+      """
+        For the spirits of the place, she said. I did not know a hotel had any, but by morning it
+        had all gone.
+        """,
     ]),
   ]
 }

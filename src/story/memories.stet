@@ -37,15 +37,15 @@ fn of_the_orchard(who: Str) -> List<Memory> {
     ),
     memory(
       """
-        {who} had grown up across a ditch from an orchard, where her grandmother sat up all night with
-        a lamp to be first to the windfalls. It was like hearing her name called.
+        {who} had grown up across a ditch from an orchard, where her grandmother sat up all night
+        with a lamp to be first to the windfalls. It was like hearing her name called.
         """,
       "ate it by the light of the desk lamp, sitting up late, the first to the windfall",
     ),
     memory(
       """
-        {who} had grown up behind an orchard, and had come north expressly to get away from that smell.
-        She was astonished to find her eyes filling.
+        {who} had grown up behind an orchard, and had come north expressly to get away from that
+        smell. She was astonished to find her eyes filling.
         """,
       "had always said that she didn't care for it, and licked the saucer",
     ),
@@ -60,8 +60,8 @@ fn of_being_six(who: Str) -> List<Memory> {
     ),
     memory(
       """
-        {who} had once been sick in a hat, and her grandfather had said that he never liked that hat.
-        She had been looking for a chance to do the same for someone.
+        {who} had once been sick in a hat, and her grandfather had said that he never liked that
+        hat. She had been looking for a chance to do the same for someone.
         """,
       "ate it under the bedclothes, and kept the seed to show her grandfather",
     ),
@@ -87,36 +87,36 @@ fn of_anyone(who: Str, whose: Str, person: Person) -> List<Memory> {
     ),
     memory(
       """
-        {whose} father had smuggled a whole roast duck into a cardiac ward under a raincoat. It was the
-        last thing {his} parents did together, and they had giggled.
+        {whose} father had smuggled a whole roast duck into a cardiac ward under a raincoat. It was
+        the last thing {his} parents did together, and they had giggled.
         """,
       "ate it with {his} coat on, for some reason, and giggled",
     ),
     memory(
       """
-        In {his} first winter in this city {who} had ridden the number 12 tram to the end of the line,
-        because a woman on it had a bag that smelled of home.
+        In {his} first winter in this city {who} had ridden the number 12 tram to the end of the
+        line, because a woman on it had a bag that smelled of home.
         """,
       "went home afterward on the number 12, smelling of somebody's home",
     ),
     memory(
       """
-        At eight {who} had opened {his} lunch at a new school, and the whole table had moved. One boy
-        had stayed, and gone on eating, and never said why.
+        At eight {who} had opened {his} lunch at a new school, and the whole table had moved. One
+        boy had stayed, and gone on eating, and never said why.
         """,
       "ate it in company, and nobody moved",
     ),
     memory(
       """
-        {who} had been married once, to someone who asked for very little, and had been meaning to get
-        round to it.
+        {who} had been married once, to someone who asked for very little, and had been meaning to
+        get round to it.
         """,
       "looked at it for some time, and then looked up a telephone number",
     ),
     memory(
       """
-        {whose} grandfather had owned that same cardigan, with the leather buttons, and would not have
-        taken it off for the Pope.
+        {whose} grandfather had owned that same cardigan, with the leather buttons, and would not
+        have taken it off for the Pope.
         """,
       "found a strand of gray wool on it, and kept the wool",
     ),
@@ -129,22 +129,22 @@ fn of_anyone(who: Str, whose: Str, person: Person) -> List<Memory> {
     ),
     memory(
       """
-        {who} came from a village that buries shark and digs it up for weddings, and did not feel in a
-        position to talk.
+        {who} came from a village that buries shark and digs it up for weddings, and did not feel in
+        a position to talk.
         """,
       "found it rather mild",
     ),
     memory(
       """
-        As a child {who} had put on a magic show with the rabbit plainly visible throughout, and {his}
-        aunt had screamed with amazement.
+        As a child {who} had put on a magic show with the rabbit plainly visible throughout, and
+        {his} aunt had screamed with amazement.
         """,
       "came upon it in the corridor, and gave a small scream of amazement",
     ),
     memory(
       """
-        {whose} sister, near the end, had wanted a peach, in February. {he} had tried nine shops, and
-        had often thought since that there might have been a tenth.
+        {whose} sister, near the end, had wanted a peach, in February. {he} had tried nine shops,
+        and had often thought since that there might have been a tenth.
         """,
       "thought that it was not unlike a peach, if you were kind, and in February",
     ),
@@ -164,29 +164,29 @@ fn of_anyone(who: Str, whose: Str, person: Person) -> List<Memory> {
     ),
     memory(
       """
-        Every Friday for forty years {whose} father had hidden a bar of chocolate in the same boot, and
-        every Friday {his} mother had been astounded.
+        Every Friday for forty years {whose} father had hidden a bar of chocolate in the same boot,
+        and every Friday {his} mother had been astounded.
         """,
       "remembered that it was Friday",
     ),
     memory(
       """
-        {who} had once reported a neighbor for keeping hens, and had been quite right, and had missed
-        the sound ever since.
+        {who} had once reported a neighbor for keeping hens, and had been quite right, and had
+        missed the sound ever since.
         """,
       "slept better than {he} had since the hens",
     ),
     memory(
       """
-        {whose} mother still mailed {him} a sausage every month, marked BOOKS, and the postman always
-        said that he hoped it was a good read.
+        {whose} mother still mailed {him} a sausage every month, marked BOOKS, and the postman
+        always said that he hoped it was a good read.
         """,
       "wrote to {his} mother that {he} had been lent a very unusual book",
     ),
     memory(
       """
-        {who} had never smelled anything so dreadful, and nobody had ever carried anything through the
-        sleet for {him}. {he} thought about both facts.
+        {who} had never smelled anything so dreadful, and nobody had ever carried anything through
+        the sleet for {him}. {he} thought about both facts.
         """,
       "did not like it at all, and ate every bit, because someone had saved it for {him}",
     ),

@@ -51,9 +51,10 @@ pub fn Narrator.prologue(edit self, edit sheet: Page) {
 
   sheet.paragraph([
     """
-      {@cast.husband} and {wife}, of {@cast.home}, had been {@deck.deal("weeks", weeks)} weeks at the
-      Hotel Perpetua, in a northern city, in winter, {reason}. She {symptom}. The whole hotel knew
-      that the lady in {@cast.room} was homesick, so nobody would need to ask whom a thing was for.
+      {@cast.husband} and {wife}, of {@cast.home}, had been {@deck.deal("weeks", weeks)} weeks at
+      the Hotel Perpetua, in a northern city, in winter, {reason}. She {symptom}. The whole hotel
+      knew that the lady in {@cast.room} was homesick, so nobody would need to ask whom a thing was
+      for.
       """,
   ])
 
