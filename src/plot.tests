@@ -116,3 +116,26 @@ test "whoever relents at her door has objected, and been put off, first" (seed: 
     )
   }
 }
+
+test "each seed brings different mercies, and one nearly always makes another necessary" {
+  var evenings = Set<List<Int>>(), with_chain = 0
+  for seed in 0..100 {
+    (setup, night) = simulated(Seed(seed))
+    mercies = every_mercy(setup.plot)
+    entries = night.diary.entries
+    var done = List<Int>(), has_chain = false
+    for entry in entries {
+      :helped(kindness) = entry.what else continue
+      done.push(
+        mercies.find_where(mercy => mercy.deed == kindness.mercy.deed) else panic("it's there")
+      )
+      if kindness.cause is some(cause) and entries[cause].what is :helped(_) { has_chain = true }
+    }
+
+    evenings.add(done.sorted())
+    if has_chain { with_chain += 1 }
+  }
+
+  expect evenings.size == 100
+  expect with_chain >= 95
+}
