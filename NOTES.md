@@ -15,3 +15,15 @@
 5. She smells it while he's still four floors below.
 6. His account alternates with what really happened, and he never finds out.
 7. The same seed always writes the same story.
+
+## Other rules
+- Only staff whisper, and only to staff. Guests and the manager find out by their own noses.
+- The manager and the complaining guest object when they smell it. Once they've been put off, and nothing
+  is keeping them busy, either may be the one who helps him at her door.
+- A kindness that can cause trouble does so three times in four, and that may go on after he has arrived.
+- She can guess a helper from his account, or from what she heard, saw or smelled in her room. If she can
+  guess several of one person's kindnesses, her note is about the last.
+- A helper with a saucer gives half to one without, who cleared up after them. It comes out of the
+  helper's piece, and never the couple's.
+- `--out` replaces a file that's already there.
+- A story is ASCII text, 72 columns wide. There are no pictures or sound.
