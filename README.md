@@ -20,8 +20,8 @@ wrong option.
 ## What's proved
 These are about the simulation's record. Putting that record into words is only tested.
 - Nobody objects or helps before the smell or a whisper has reached them, and nobody whispers before
-  they know. Someone smells it exactly when the air that they're given is strong enough for their nose.
-  That they're given the air of the place where they stand is only tested.
+  they know. Whoever doesn't know yet smells it exactly when the air is strong enough for their nose.
+  That it's their own nose, in the place where they stand, is only tested.
 - Moving air neither makes nor loses any smell, and a place only gains some by a draught from one that
   already had it.
 - Each saucer answers a kindness that its receiver did, and that left her a clue. Everyone who left a

@@ -22,7 +22,7 @@ pub fn shut_in(cast: Cast) -> Trouble {
           very gracious about it.
           """,
         clue: Clue {
-          guess: "There is no such cheese. She had never been to France, but she was sure of it.",
+          guess: "There is no such cheese, she thought, not even in France.",
           note: "To go with your cheese.",
         },
         leads_to: cheese_declared(cast),

@@ -58,7 +58,7 @@ pub fn manager_stirs(cast: Cast) -> Trouble {
           with Lisbon. {cast.pianist.name} played it, with all the repeats. The office door, which
           had opened, slowly closed.
           """,
-        account: "The piano was playing a tango, and I may have taken a corner with some style.",
+        account: "The piano was playing a tango, and I may have dipped the bundle slightly.",
         clue: Clue {
           guess: """
             A tango had come up through the building, and it had plainly been aimed at someone.
