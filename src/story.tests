@@ -1,3 +1,5 @@
+import codec
+import sha256
 import ./cast { Role }
 import ./evening { Evening, Setup }
 
@@ -88,4 +90,38 @@ test "she has known since he was four floors below, which isn't told till he's h
   expect position(story, "ROOM {setup.cast.room}")
     < position(story, "{setup.cast.wife.name} had known")
   expect story.contains(", four floors below")
+}
+
+// Each paragraph of the story, on one line.
+fn paragraphs(seed: Seed) -> List<Text> {
+  write(seed).split_text("\n\n").map(paragraph => paragraph.words().list().join(" "))
+}
+
+// The report that's made at this time, if there is one.
+fn report_by(seed: Seed, time: Str) -> Text? {
+  copy paragraphs(seed).first_where(paragraph => paragraph.starts_with("By {time} the smell "))
+}
+
+fn expect_only_duct_is_the_fourth(seed: Seed, time: Str) {
+  naming = paragraphs(seed).filter(paragraph => paragraph.contains("-floor duct"))
+  expect naming.size == 1
+  expect naming[0].starts_with("By {time} the smell ")
+  expect naming[0].ends_with(" had climbed as far as the fourth-floor duct.")
+}
+
+test "the smell doesn't go back down to the third floor" {
+  expect_only_duct_is_the_fourth(46, "7:23")
+  expect report_by(46, "7:30") == "By 7:30 the smell had been shown into the stairwell."
+}
+
+test "the smell doesn't reach the fourth floor twice, and a report with no other news goes" {
+  expect_only_duct_is_the_fourth(9, "6:44")
+  expect report_by(9, "6:54") is none
+}
+
+// If you reword the story on purpose, read seed 7 again, and then change the hash.
+test "a story whose one duct comes at the right time is kept word for word" {
+  expect_only_duct_is_the_fourth(7, "8:17")
+  expect codec.hex(sha256.sha256(write(7)))
+    == "b953e21f0fd52dd64ebf04639be7504d71442a88674e263d22bd9b0704a61c66"
 }
