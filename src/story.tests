@@ -2,6 +2,7 @@ import codec
 import sha256
 import ./cast { Role }
 import ./evening { Evening, Setup }
+import ./hotel { Place }
 
 // The story on one line, with the evening that it's about.
 fn told(seed: Seed) -> (Text, Setup, Evening) {
@@ -124,4 +125,17 @@ test "a story whose one duct comes at the right time is kept word for word" {
   expect_only_duct_is_the_fourth(7, "8:17")
   expect codec.hex(sha256.sha256(write(7)))
     == "b953e21f0fd52dd64ebf04639be7504d71442a88674e263d22bd9b0704a61c66"
+}
+
+// The floors that a paragraph says the smell has climbed to.
+fn floors_climbed(paragraph: Str) -> List<Int> {
+  places = Place.all.filter(place => paragraph.contains("climbed as far as {place.title}"))
+  expect places.size == paragraph.count("climbed as far as")
+  places.map(place => place.floor)
+}
+
+test "the reported climb never goes down or repeats itself" (seed: Seed) {
+  floors = paragraphs(seed).flat_map(paragraph => floors_climbed(paragraph))
+  expect not floors.is_empty()
+  for index in 1..floors.size { expect floors[index - 1] < floors[index] }
 }
