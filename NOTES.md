@@ -15,6 +15,7 @@
 5. She smells it while he's still four floors below.
 6. His account alternates with what really happened, and he never finds out.
 7. The same seed always writes the same story.
+8. The reported climb never goes down or repeats itself.
 
 ## Other rules
 - Only staff whisper, and only to staff. Guests and the manager find out by their own noses.

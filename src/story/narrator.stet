@@ -11,13 +11,14 @@ import /src/saucers { Half, Pieces, Saucer }
 import ./chapters
 import ./deck { Deck }
 import ./memories { Memory }
-import ./spread
+import ./spread { Climb }
 
 pub type Narrator {
   cast: Cast,
   night: Evening,
   start: Int,  // In minutes after noon.
   deck: Deck,
+  climb: Climb,
   introduced: Set<Role> = Set(),
   remembered: Map<Role, Memory> = Map(),
 }
@@ -25,7 +26,7 @@ pub type Narrator {
 pub fn Narrator.new(take cast: Cast, take night: Evening, take rng: Rng) -> Narrator {
   var own = rng
   start = 6 * 60 + own.below(150)
-  Narrator { cast, night, start, deck: Deck.new(own) }
+  Narrator { cast, night, start, deck: Deck.new(own), climb: Climb.new() }
 }
 
 pub fn Narrator.clock(self, minute: Int) -> Text {
@@ -96,7 +97,7 @@ pub fn Narrator.tell(edit self, edit sheet: Page, from: Int, until: Int) {
 pub fn Narrator.report_spread(edit self, edit sheet: Page, from: Int, until: Int) {
   before = @night.minutes[from - 1].air
   now = @night.minutes[until - 1].air
-  if spread.report(edit @deck, @clock(until - 1), before, now) is some(news) {
+  if spread.report(edit @deck, edit @climb, @clock(until - 1), before, now) is some(news) {
     sheet.paragraph([news])
   }
 }

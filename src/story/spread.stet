@@ -40,10 +40,29 @@ fn named(places: [Place]) -> Text {
 expect named([:lobby, :first_floor]) == "the lobby and the first-floor corridor"
 expect named([:first_floor, :third_floor, :stairs]) == "the stairwell and two floors of corridor"
 
+// The floor of the last duct that a report named. The air can't tell us that, since a duct clears
+// and fills again.
+pub type Climb { floor: Int = 0 }
+
+pub fn Climb.new() -> Climb { Climb {} }
+
+// Returns the duct that this report is to name, if there is one.
+fn Climb.advance(edit self, before: Air, now: Air) -> Place? {
+  // The climb never goes down or repeats itself.
+  claim if result is some(duct) { old @floor < duct.floor == @floor } else { @floor == old @floor }
+
+  duct = try ducts.last_where(place => {
+    place.floor > @floor and before.at(place) < noticeable <= now.at(place)
+  })
+
+  @floor = duct.floor
+  duct
+}
+
 // `before` is how things stood at the last report. Returns none if there's nothing new.
-pub fn report(edit deck: Deck, time: Str, before: Air, now: Air) -> Text? {
+pub fn report(edit deck: Deck, edit climb: Climb, time: Str, before: Air, now: Air) -> Text? {
   new_rooms = rooms.filter(place => before.at(place) < noticeable <= now.at(place))
-  new_duct = ducts.last_where(place => before.at(place) < noticeable <= now.at(place))
+  new_duct = climb.advance(before, now)
   var doings = List<Text>()
   if not new_rooms.is_empty() {
     verb = deck.deal("spread", [
@@ -65,14 +84,14 @@ pub fn report(edit deck: Deck, time: Str, before: Air, now: Air) -> Text? {
 }
 
 test "it names the rooms that have just been reached, and the highest duct" {
-  var before = Air.new(), cards = Deck.new(random.new(1))
+  var before = Air.new(), cards = Deck.new(random.new(1)), climb = Climb.new()
   before.release(:lobby, 1000)
   var now = copy before
-  expect report(edit cards, "7:05", before, now) is none
+  expect report(edit cards, edit climb, "7:05", before, now) is none
 
   for place in [Place.office, :first_duct, :second_duct, :her_room] { now.release(place, 1000) }
   now.release(:kitchen, 999)
-  text = report(edit cards, "7:05", before, now) else panic("there's news")
+  text = report(edit cards, edit climb, "7:05", before, now) else panic("there's news")
   expect text.starts_with("By 7:05 the smell had ")
   expect text.ends_with(" the office, and had climbed as far as the second-floor duct.")
   expect not text.contains("lobby") and not text.contains("her room")
