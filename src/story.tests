@@ -120,6 +120,19 @@ test "the smell doesn't reach the fourth floor twice, and a report with no other
   expect report_by(9, "6:54") is none
 }
 
+test "the smell isn't put at the third floor when she has smelled it on the fourth" {
+  expect_only_duct_is_the_fourth(23, "8:23")
+  expect report_by(23, "8:34")
+    == "By 8:34 the smell had let itself into the boiler room and the stairwell."
+}
+
+test "a chapter that ends in the very minute when she smells it reports her floor" {
+  expect told(1).0.contains("had known since 6:42, when he was in the porch")
+  expect_only_duct_is_the_fourth(1, "6:42")
+  expect report_by(1, "6:46")
+    == "By 6:46 the smell had put its feet up in the lounge and the office."
+}
+
 // If you reword the story on purpose, read seed 7 again, and then change the hash.
 test "a story whose one duct comes at the right time is kept word for word" {
   expect_only_duct_is_the_fourth(7, "8:17")
