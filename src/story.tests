@@ -152,3 +152,40 @@ test "the reported climb never goes down or repeats itself" (seed: Seed) {
   expect not floors.is_empty()
   for index in 1..floors.size { expect floors[index - 1] < floors[index] }
 }
+
+// The first time of day that follows `word`, in minutes after noon.
+fn time_after(text: Str, word: Str) -> Int {
+  for part in text.split_text("{word} ") {
+    (hours, some(rest)) = part.cut(':') else continue
+    hour = hours.to_int() else continue
+    return hour * 60 + (rest.first_bytes(2).to_int() else panic("a time has minutes"))
+  }
+
+  panic("there's no time after: {word}")
+}
+
+// Each floor that the story says the smell has climbed to, after the minute that it says so of.
+fn climbs(seed: Seed) -> List<(Int, Int)> {
+  story = paragraphs(seed)
+  start = time_after(story.join(" "), "At")
+  story.flat_map(paragraph => {
+    floors_climbed(paragraph).map(floor => (time_after(paragraph, "By") - start, floor))
+  })
+}
+
+test "the smell is never said to be lower than someone who has smelled it" (seed: Seed) {
+  (_, _, night) = told(seed)
+  for (minute, floor) in climbs(seed) {
+    for entry in night.diary.entries {
+      if entry.what is :smelled and entry.minute <= minute { expect entry.place.floor <= floor }
+    }
+  }
+}
+
+test "the climb ends on her floor, in the first chapter by whose end she knows" (seed: Seed) {
+  (_, setup, night) = told(seed)
+  [smelled] = night.diary.entries.filter(entry => entry.who == :wife) else panic("one entry")
+  ends = chapters.cut(setup.route, night).map(chapter => chapter.until - 1)
+  end = ends.first_where(minute => minute >= smelled.minute) else panic("she knows before he's in")
+  expect climbs(seed).last() == (end, 4)
+}
