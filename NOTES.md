@@ -16,6 +16,7 @@
 6. His account alternates with what really happened, and he never finds out.
 7. The same seed always writes the same story.
 8. The reported climb never goes down or repeats itself.
+9. The story never says that the smell has climbed only so far when someone higher up has already smelled it.
 
 ## Other rules
 - Only staff whisper, and only to staff. Guests and the manager find out by their own noses.
@@ -26,5 +27,9 @@
   guess several of one person's kindnesses, her note is about the last.
 - A helper with a saucer gives half to one without, who cleared up after them. It comes out of the
   helper's piece, and never the couple's.
+- The first chapter that ends at or after the minute when she smells it reports the fourth-floor duct,
+  even if it has no other news, and no other report names that duct. An earlier report may name a lower
+  one. Lower ducts and rooms are reported when an ordinary nose would notice the smell there.
+- A chapter with no new room or duct has no report.
 - `--out` replaces a file that's already there.
 - A story is ASCII text, 72 columns wide. There are no pictures or sound.

@@ -18,7 +18,7 @@ A seed is a whole number from 0 to 2^64 - 1. The exit code is 1 if the file can'
 wrong option.
 
 ## What's proved
-These are about the simulation's record. Putting that record into words is only tested.
+These are about the simulation's record, and what's picked from it. Putting that into words is only tested.
 - Nobody objects or helps before the smell or a whisper has reached them, and nobody whispers before
   they know. Whoever doesn't know yet smells it exactly when the air is strong enough for their nose.
   That it's their own nose, in the place where they stand, is only tested.
@@ -27,6 +27,10 @@ These are about the simulation's record. Putting that record into words is only 
 - Each saucer answers a kindness that its receiver did, and that left her a clue. Everyone who left a
   clue gets exactly one. A half that's passed on goes to someone who cleared up after the giver.
 - No piece is lost, and at least two are kept back.
+- The duct that's picked for a chapter's report is higher than the last one picked, and is never below
+  anyone who has smelled it by that minute. The fourth-floor duct is picked for the first report that's
+  made once she has smelled it, and for no other. That each chapter asks about its own last minute, and
+  prints the duct that was picked, is only tested.
 - The simulation ends, and unless it panics, it ends with the fruit in her room.
 
 ## What's only tested
@@ -34,6 +38,8 @@ These are about the simulation's record. Putting that record into words is only 
 - With a fruit that has no smell, nobody does anything.
 - The story tells every kindness once, in order, after introducing its doer. Her notes are for deeds
   that it has told. The two voices alternate.
+- On the page, the smell's climb only rises, is never put below someone who has smelled it, and reaches
+  the fourth floor in the first chapter by whose end she knows.
 - A seed repeats its story, seeds differ, and every mercy turns up on some evening.
 - Whatever fails while saving, the file holds the old story or all of the new one.
 

@@ -97,7 +97,8 @@ pub fn Narrator.tell(edit self, edit sheet: Page, from: Int, until: Int) {
 pub fn Narrator.report_spread(edit self, edit sheet: Page, from: Int, until: Int) {
   before = @night.minutes[from - 1].air
   now = @night.minutes[until - 1].air
-  if spread.report(edit @deck, edit @climb, @clock(until - 1), before, now) is some(news) {
+  duct = @climb.advance(@night.diary.entries, until - 1, before, now)
+  if spread.report(edit @deck, @clock(until - 1), before, now, duct) is some(news) {
     sheet.paragraph([news])
   }
 }

@@ -1,6 +1,7 @@
 // Reports how far the smell has got.
 import random
 import /src/air { Air }
+import /src/diary { Entry }
 import /src/hotel { Place }
 import /src/page
 import ./deck { Deck }
@@ -23,7 +24,7 @@ const rooms: List<Place> = [
   :fourth_floor,
 ]
 
-const ducts: List<Place> = [:first_duct, :second_duct, :third_duct, :fourth_duct]
+const lower_ducts: List<Place> = [:first_duct, :second_duct, :third_duct]
 
 fn is_corridor(place: Place) -> Bool {
   place is :first_floor | :second_floor | :third_floor | :fourth_floor
@@ -46,23 +47,47 @@ pub type Climb { floor: Int = 0 }
 
 pub fn Climb.new() -> Climb { Climb {} }
 
-// Returns the duct that this report is to name, if there is one.
-fn Climb.advance(edit self, before: Air, now: Air) -> Place? {
+// Returns the duct to name in the report that's made at `minute`, if there is one. `before` is how
+// things stood at the last report.
+pub fn Climb.advance(edit self, entries: [Entry], minute: Int, before: Air, now: Air) -> Place? {
   // The climb never goes down or repeats itself.
   claim if result is some(duct) { old @floor < duct.floor == @floor } else { @floor == old @floor }
 
-  duct = try ducts.last_where(place => {
-    place.floor > @floor and before.at(place) < noticeable <= now.at(place)
-  })
+  // Nobody higher up has smelled it yet.
+  claim every entry in entries {
+    if result is some(duct) and entry.what is :smelled and entry.minute <= minute {
+      entry.place.floor <= duct.floor
+    }
+  }
 
+  // Her floor is named as soon as she has smelled it, and no sooner.
+  claim (result == :fourth_duct)
+    == (old @floor < 4 and any entry in entries {
+      entry.who == :wife and entry.what is :smelled and entry.minute <= minute
+    })
+
+  // Her nose is far keener than an ordinary one, so it's hers that decides for her floor.
+  she_knows = entries.any(entry => entry.who == :wife and has_smelled(entry, minute))
+  reached: Place? = if she_knows {
+    :fourth_duct
+  } else {
+    lower_ducts.last_where(place => before.at(place) < noticeable <= now.at(place))
+  }
+
+  duct = try reached
+  is_outdone = entries.any(entry => has_smelled(entry, minute) and entry.place.floor > duct.floor)
+  if duct.floor <= @floor or is_outdone { return none }
   @floor = duct.floor
   duct
 }
 
+fn has_smelled(entry: Entry, minute: Int) -> Bool {
+  entry.what is :smelled and entry.minute <= minute
+}
+
 // `before` is how things stood at the last report. Returns none if there's nothing new.
-pub fn report(edit deck: Deck, edit climb: Climb, time: Str, before: Air, now: Air) -> Text? {
+pub fn report(edit deck: Deck, time: Str, before: Air, now: Air, new_duct: Place?) -> Text? {
   new_rooms = rooms.filter(place => before.at(place) < noticeable <= now.at(place))
-  new_duct = climb.advance(before, now)
   var doings = List<Text>()
   if not new_rooms.is_empty() {
     verb = deck.deal("spread", [
@@ -87,12 +112,35 @@ test "it names the rooms that have just been reached, and the highest duct" {
   var before = Air.new(), cards = Deck.new(random.new(1)), climb = Climb.new()
   before.release(:lobby, 1000)
   var now = copy before
-  expect report(edit cards, edit climb, "7:05", before, now) is none
+  expect climb.advance([], 5, before, now) is none
+  expect report(edit cards, "7:05", before, now, none) is none
 
   for place in [Place.office, :first_duct, :second_duct, :her_room] { now.release(place, 1000) }
   now.release(:kitchen, 999)
-  text = report(edit cards, edit climb, "7:05", before, now) else panic("there's news")
+  duct = climb.advance([], 5, before, now)
+  text = report(edit cards, "7:05", before, now, duct) else panic("there's news")
   expect text.starts_with("By 7:05 the smell had ")
   expect text.ends_with(" the office, and had climbed as far as the second-floor duct.")
   expect not text.contains("lobby") and not text.contains("her room")
+}
+
+test "a lower duct is named only if it's above the last, and nobody above it has smelled it" {
+  var full = Air.new(), climb = Climb.new()
+  full.release(:second_duct, 1000)
+  maid = Entry { minute: 5, who: :maid, place: :third_floor, what: :smelled }
+  expect climb.advance([maid], 5, Air.new(), full) is none
+  expect climb.advance([maid], 4, Air.new(), full) == :second_duct
+  expect climb.advance([], 6, Air.new(), full) is none
+}
+
+test "her floor waits for her nose, and is then reported once, even with no other news" {
+  var full = Air.new(), climb = Climb.new(), cards = Deck.new(random.new(1))
+  full.release(:fourth_duct, 1000)
+  wife = Entry { minute: 5, who: :wife, place: :her_room, what: :smelled }
+  expect climb.advance([wife], 4, Air.new(), full) is none
+
+  duct = climb.advance([wife], 5, full, full)
+  expect report(edit cards, "7:05", full, full, duct)
+    == "By 7:05 the smell had climbed as far as the fourth-floor duct."
+  expect climb.advance([wife], 6, Air.new(), full) is none
 }
