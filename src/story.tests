@@ -150,7 +150,7 @@ fn floors_climbed(paragraph: Str) -> List<Int> {
 test "the reported climb never goes down or repeats itself" (seed: Seed) {
   floors = paragraphs(seed).flat_map(paragraph => floors_climbed(paragraph))
   expect not floors.is_empty()
-  for index in 1..floors.size { expect floors[index - 1] < floors[index] }
+  expect floors.is_sorted() and Set.of(floors).size == floors.size
 }
 
 // The first time of day that follows `word`, in minutes after noon.
