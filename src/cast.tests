@@ -20,3 +20,28 @@ test "each seed brings different people" {
 
   expect casts.size == 200
 }
+
+// The claims about noses call `person` just as the code does, so they'd miss a slip in it.
+test "each role is played by its own person, with a nose to suit" (seed: u64) {
+  cast = draw(random.new(seed))
+  players = [
+    (Role.doorman, cast.doorman),
+    (Role.receptionist, cast.receptionist),
+    (Role.porter, cast.porter),
+    (Role.pianist, cast.pianist),
+    (Role.cook, cast.cook),
+    (Role.engineer, cast.engineer),
+    (Role.maid, cast.maid),
+    (Role.child, cast.child),
+    (Role.passenger, cast.passenger),
+    (Role.neighbor, cast.neighbor),
+    (Role.manager, cast.manager),
+    (Role.wife, cast.wife),
+  ]
+
+  expect players.size == Role.all.size
+  for (role, person) in players {
+    expect cast.person(role) == person
+    expect role.nose <= person.nose <= 5 * role.nose
+  }
+}

@@ -1,7 +1,7 @@
 // The record of what everyone knew and did. The story is written from this and nothing else, so the
 // rule that nobody reacts too soon is kept here.
 import ./air { Air }
-import ./cast { Nose, Role }
+import ./cast { Cast, Role }
 import ./hotel { Place }
 import ./trouble { Mercy }
 
@@ -37,6 +37,11 @@ pub type Diary { pub readonly entries: List<Entry> = [], pub readonly minute: In
     if entry.what is :was_told(by, _) { was_reached(@entries, i, by) }
   }
 
+  // Nobody leaves their post until they know, so that's where they find out.
+  claim every entry in @entries {
+    if entry.what is :smelled { entry.place == entry.who.post }
+  }
+
   // So no rumor starts by itself: until someone has smelled it, nothing happens at all.
   claim @entries.is_empty() or @entries[0].what is :smelled
 
@@ -54,27 +59,40 @@ pub fn Diary.knows(self, role: Role) -> Bool {
   @entries.any(entry => entry.informs(role))
 }
 
+// Everyone starts at their post, and stays wherever their last kindness took them.
+pub fn Diary.place_of(self, role: Role) -> Place {
+  claim if not @knows(role) { result == role.post }
+
+  @entries.last_where(entry => entry.who == role)?.place else role.post
+}
+
 // Returns true if this is how they find out.
-pub fn Diary.sniff(edit self, who: Role, place: Place, nose: Nose, air: Air) -> Bool {
-  claim result == (air.at(place) >= nose and not (old self).knows(who))
+pub fn Diary.sniff(edit self, who: Role, cast: Cast, air: Air) -> Bool {
+  // It's their own nose, in the place where they stand.
+  claim result
+    == (air.at((old self).place_of(who)) >= cast.person(who).nose and not (old self).knows(who))
+
   claim if result { @knows(who) } else { identical(self, old self) }
 
-  if air.at(place) < nose or @knows(who) { return false }
+  if @knows(who) { return false }
+  place = @place_of(who)
+  if air.at(place) < cast.person(who).nose { return false }
   @entries.push(Entry { minute: @minute, who, place, what: :smelled })
   true
 }
 
-pub fn Diary.whisper(edit self, by: Role, from: Place, who: Role, place: Place) {
+pub fn Diary.whisper(edit self, by: Role, who: Role) {
   proved require @knows(by)
 
-  @entries.push(Entry { minute: @minute, who, place, what: :was_told(by, from) })
+  what = Happening.was_told(by, @place_of(by))
+  @entries.push(Entry { minute: @minute, who, place: @place_of(who), what })
 }
 
 // Returns the position of the new entry.
-pub fn Diary.object(edit self, who: Role, place: Place) -> Size {
+pub fn Diary.object(edit self, who: Role) -> Size {
   proved require @knows(who)
 
-  @entries.push(Entry { minute: @minute, who, place, what: :objected })
+  @entries.push(Entry { minute: @minute, who, place: @place_of(who), what: :objected })
   @entries.size - 1
 }
 
@@ -85,24 +103,4 @@ pub fn Diary.help(edit self, place: Place, take kindness: Kindness) -> Size {
   who = kindness.mercy.helper
   @entries.push(Entry { minute: @minute, who, place, what: :helped(kindness) })
   @entries.size - 1
-}
-
-test "a faint smell or one in another room tells nobody, and nobody finds out twice" {
-  var diary = Diary.new(), air = Air.new()
-  air.release(:lobby, 10)
-  expect not diary.sniff(:porter, :lobby, 11, air)
-  expect not diary.sniff(:cook, :kitchen, 1, air)
-  expect diary.sniff(:porter, :lobby, 10, air)
-  expect not diary.sniff(:porter, :lobby, 10, air)
-  expect Role.all.filter(role => diary.knows(role)) == [:porter]
-}
-
-test "a whisper tells one person" {
-  var diary = Diary.new(), air = Air.new()
-  air.release(:lobby, 10)
-  _ = diary.sniff(:porter, :lobby, 1, air)
-  diary.advance()
-  diary.whisper(:porter, :lobby, :cook, :kitchen)
-  expect Role.all.filter(role => diary.knows(role)) == [:porter, :cook]
-  expect diary.entries.map(entry => entry.minute) == [0, 1]
 }

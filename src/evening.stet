@@ -40,7 +40,6 @@ type Errand { mercy: Mercy, minutes_walked: Int = 0 }
 type Simulation {
   rng: Rng,
   draughts: List<Draught>,
-  whereabouts: Map<Role, Place>,
   air: Air,
   diary: Diary,
   minutes: List<Snapshot>,
@@ -68,7 +67,6 @@ pub fn run(setup: Setup, take rng: Rng) -> Evening {
   var simulation = Simulation {
     rng,
     draughts: hotel.usual_draughts(),
-    whereabouts: Map.of(Role.all, role => (role, role.post)),
     air: Air.new(),
     diary: Diary.new(),
     minutes: [Snapshot { fruit: :street, scene: none, air: Air.new() }],
@@ -123,18 +121,13 @@ fn Simulation.pass_minute(edit self, setup: Setup, fruit: Place, scene: Scene?) 
   @minutes.push(Snapshot { fruit, scene, air: @air })
 }
 
-fn Simulation.place_of(self, role: Role) -> Place {
-  @whereabouts.get(role) else panic("everyone starts at their post")
-}
-
 fn Simulation.sniff(edit self, setup: Setup, role: Role) {
-  place = @place_of(role)
-  if not @diary.sniff(role, place, setup.cast.person(role).nose, @air) { return }
+  if not @diary.sniff(role, setup.cast, @air) { return }
   trouble = setup.plot.objections.get(role) else return
 
   // It takes a while to work up to a complaint.
   noticed_at = @diary.minute + @rng.between(2, 9)
-  @matters.push(Matter { trouble, cause: @diary.object(role, place), noticed_at })
+  @matters.push(Matter { trouble, cause: @diary.object(role), noticed_at })
 }
 
 fn Simulation.is_free(self, role: Role) -> Bool {
@@ -148,9 +141,10 @@ fn floors_between(a: Place, b: Place) -> Int { (a.floor - b.floor).abs() }
 fn Simulation.messenger(self, role: Role, cause: Size?) -> Role? {
   if not role.is_staff { return none }
   culprit = cause.map(index => @diary.entries[index].who)
+  place = @diary.place_of(role)
   Role.all
     .filter(other => other.is_staff and @diary.knows(other))
-    .min_by(other => (culprit != other, floors_between(@place_of(other), @place_of(role))))
+    .min_by(other => (culprit != other, floors_between(@diary.place_of(other), place)))
 }
 
 fn Simulation.find_helper(edit self, index: Int) {
@@ -174,11 +168,11 @@ fn Simulation.attend_to(edit self, take matter: Matter) {
   }
 
   helper = errand.mercy.helper
-  from = @place_of(helper)
+  from = @diary.place_of(helper)
   to = errand.mercy.place else matter.trouble.place
   if not @diary.knows(helper) {
     by = @messenger(helper, matter.cause) else panic("nobody forgets, so there's still a messenger")
-    @diary.whisper(by, @place_of(by), helper, from)
+    @diary.whisper(by, helper)
   } else if from != to and errand.minutes_walked <= floors_between(from, to) {
     errand.minutes_walked += 1
   } else {
@@ -195,7 +189,6 @@ fn Simulation.finish(edit self, kindness: Kindness, place: Place) {
 
   entry = @diary.help(place, kindness)
   mercy = kindness.mercy
-  @whereabouts[mercy.helper] = place
   match mercy.effect {
     :nothing => {}
     :opens(draught) => @draughts.push(draught)
