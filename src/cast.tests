@@ -45,3 +45,8 @@ test "each role is played by its own person, with a nose to suit" (seed: u64) {
     expect role.nose <= person.nose <= 5 * role.nose
   }
 }
+
+test "the staff are the seven who work under the manager" {
+  expect Role.all.filter(role => role.is_staff)
+    == [:doorman, :receptionist, :porter, :pianist, :cook, :engineer, :maid]
+}

@@ -37,9 +37,23 @@ pub type Diary { pub readonly entries: List<Entry> = [], pub readonly minute: In
     if entry.what is :was_told(by, _) { was_reached(@entries, i, by) }
   }
 
-  // Nobody leaves their post until they know, so that's where they find out.
+  // Only staff whisper, and only to staff.
   claim every entry in @entries {
-    if entry.what is :smelled { entry.place == entry.who.post }
+    if entry.what is :was_told(by, _) { by.is_staff and entry.who.is_staff }
+  }
+
+  // So nobody lets the manager or a guest in on it, or spoils her surprise.
+  claim every entry in @entries {
+    if entry.who is :manager | :neighbor | :passenger | :child | :wife {
+      entry.what is not :was_told(_, _)
+    }
+  }
+
+  // Each person finds out just once, and is still at their post when they do.
+  claim every i, entry in @entries {
+    if entry.what is :smelled | :was_told(_, _) {
+      not was_reached(@entries, i, entry.who) and entry.place == entry.who.post
+    }
   }
 
   // So no rumor starts by itself: until someone has smelled it, nothing happens at all.
@@ -82,7 +96,8 @@ pub fn Diary.sniff(edit self, who: Role, cast: Cast, air: Air) -> Bool {
 }
 
 pub fn Diary.whisper(edit self, by: Role, who: Role) {
-  proved require @knows(by)
+  proved require @knows(by) and not @knows(who)
+  proved require by.is_staff and who.is_staff
 
   what = Happening.was_told(by, @place_of(by))
   @entries.push(Entry { minute: @minute, who, place: @place_of(who), what })
