@@ -20,6 +20,11 @@ pub fn share(pieces: Pieces, entries: [Entry]) -> Sharing {
     saucer.entry < entries.size and gives_away(entries[saucer.entry], saucer.helper)
   }
 
+  // If she can guess several of one person's kindnesses, it's for the last.
+  claim every saucer in result.saucers {
+    every later in saucer.entry + 1..entries.size { not gives_away(entries[later], saucer.helper) }
+  }
+
   // Each helper she can guess gets one saucer, and nobody else gets any.
   claim every role: Role {
     result.saucers.count(saucer => saucer.helper == role)
@@ -50,21 +55,38 @@ pub fn share(pieces: Pieces, entries: [Entry]) -> Sharing {
 // Half a piece, passed on by someone who got a saucer. `entry` is the kindness that it's for.
 pub data Half { from: Role, to: Role, entry: Size }
 
+// If this entry is a kindness that another kindness made necessary, who did the other.
+spec fn cleared_up_after(entries: [Entry], entry: Entry) -> Role? {
+  :helped(kindness) = entry.what else return none
+  cause = try entries.get(try kindness.cause)
+  if cause.what is :helped(_) { cause.who } else { none }
+}
+
 // Whether this half goes to someone who cleared up after a kindness of the giver's.
 spec fn repays(entries: [Entry], half: Half) -> Bool {
   half.entry < entries.size
     and entries[half.entry].who == half.to
-    and entries[half.entry].what is :helped(kindness)
-    and kindness.cause is some(cause)
-    and cause < entries.size
-    and entries[cause].who == half.from
-    and entries[cause].what is :helped(_)
+    and cleared_up_after(entries, entries[half.entry]) == half.from
 }
 
 // Helpers know what she can't: who got them out of trouble. Each shares with one who has no saucer.
 pub fn pass_on(entries: [Entry], thanked: [Role]) -> List<Half> {
   claim every half in result {
     repays(entries, half) and thanked.has(half.from) and not thanked.has(half.to)
+  }
+
+  // Nobody gives away both halves, or is given two.
+  claim every i, half in result {
+    every other in result[..i] { other.from != half.from and other.to != half.to }
+  }
+
+  // A debt goes unpaid only if its debtor has shared with someone else, or its helper has a half.
+  claim every entry in entries {
+    if cleared_up_after(entries, entry) is some(debtor)
+        and thanked.has(debtor)
+        and not thanked.has(entry.who) {
+      any half in result { half.from == debtor or half.to == entry.who }
+    }
   }
 
   var halves = List<Half>()
