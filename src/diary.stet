@@ -60,7 +60,8 @@ pub type Diary { pub readonly entries: List<Entry> = [], pub readonly minute: In
   claim @entries.is_empty() or @entries[0].what is :smelled
 
   // Earlier in the diary is never later on the clock.
-  claim every entry in @entries { entry.minute <= @minute }
+  claim @minute >= 0
+  claim every entry in @entries { 0 <= entry.minute <= @minute }
   claim every i in 1..@entries.size { @entries[i - 1].minute <= @entries[i].minute }
 
 pub fn Diary.new() -> Diary { Diary {} }

@@ -2,7 +2,7 @@
 import random { Rng }
 import ./air { Air }
 import ./cast { Cast, Role }
-import ./diary { Diary, Kindness }
+import ./diary { Diary, Entry, Kindness, was_reached }
 import ./hotel { Draught, Place }
 import ./plot
 import ./route { Route, Scene }
@@ -37,7 +37,38 @@ type Matter { trouble: Trouble, cause: Size?, noticed_at: Int, errand: Errand? =
 // A mercy that has fallen to someone, who may not have been told yet.
 type Errand { mercy: Mercy, minutes_walked: Int = 0 }
 
+// Whether there's enough of the smell at this person's post for their own nose.
+spec fn can_smell(people: Cast, role: Role, air: Air) -> Bool {
+  opaque
+  air.at(role.post) >= people.person(role).nose
+}
+
+// Whoever is said to have smelled it could have, in that very minute.
+spec fn smelled_truly(people: Cast, entries: [Entry], minutes: [Snapshot]) -> Bool {
+  every entry in entries {
+    if entry.what is :smelled {
+      0 <= entry.minute < minutes.size and can_smell(people, entry.who, minutes[entry.minute].air)
+    }
+  }
+}
+
+spec fn knew_by(entries: [Entry], role: Role, minute: Int) -> Bool {
+  any entry in entries {
+    entry.who == role and entry.what is :smelled | :was_told(_, _) and entry.minute <= minute
+  }
+}
+
+// Nobody stands in a smell that's strong enough for their nose, and goes on not knowing.
+spec fn nobody_missed_it(people: Cast, entries: [Entry], minutes: [Snapshot]) -> Bool {
+  every minute, snapshot in minutes {
+    every role: Role {
+      if can_smell(people, role, snapshot.air) { knew_by(entries, role, minute) }
+    }
+  }
+}
+
 type Simulation {
+  setup: read Setup,
   rng: Rng,
   draughts: List<Draught>,
   air: Air,
@@ -46,6 +77,9 @@ type Simulation {
   matters: List<Matter> = [],
   unanswered: List<Trouble> = [],
 }
+  claim @minutes.size == @diary.minute + 1 and @minutes[@diary.minute].air == @air
+  claim smelled_truly(@setup.cast, @diary.entries, @minutes)
+  claim nobody_missed_it(@setup.cast, @diary.entries, @minutes)
 
 pub fn draw_setup(seed: Seed) -> Setup {
   people = cast.draw(seeds.stream(seed, :cast))
@@ -63,8 +97,11 @@ pub fn run(setup: Setup, take rng: Rng) -> Evening {
   // Whatever the plot, the evening ends, and the fruit ends it in her room.
   claim terminates
   claim result.minutes.last() is some(last) and last.fruit == :her_room
+  claim smelled_truly(setup.cast, result.diary.entries, result.minutes)
+  claim nobody_missed_it(setup.cast, result.diary.entries, result.minutes)
 
   var simulation = Simulation {
+    setup,
     rng,
     draughts: hotel.usual_draughts(),
     air: Air.new(),
@@ -72,11 +109,11 @@ pub fn run(setup: Setup, take rng: Rng) -> Evening {
     minutes: [Snapshot { fruit: :street, scene: none, air: Air.new() }],
   }
 
-  for leg in setup.route.legs { simulation.play_scene(setup, leg.scene, leg.minutes) }
+  for leg in setup.route.legs { simulation.play_scene(leg.scene, leg.minutes) }
 
   for _ in 0..longest_aftermath {
     if simulation.matters.is_empty() { break }
-    simulation.pass_minute(setup, :her_room, none)
+    simulation.pass_minute(:her_room, none)
   }
 
   // The last minute is theirs.
@@ -89,45 +126,69 @@ pub fn run(setup: Setup, take rng: Rng) -> Evening {
   }
 }
 
-fn Simulation.play_scene(edit self, setup: Setup, scene: Scene, minutes: Int) {
+fn Simulation.play_scene(edit self, scene: Scene, minutes: Int) {
   // What's under his nose comes before anything else.
-  if setup.plot.scenes.get(scene) is some(trouble) {
+  if @setup.plot.scenes.get(scene) is some(trouble) {
     @matters.insert(0, Matter { trouble, cause: none, noticed_at: @diary.minute })
   }
 
   for elapsed in 0..minutes + longest_dawdle {
     if elapsed >= minutes and @scene_matter() is none { break }
-    @pass_minute(setup, scene.place, scene)
+    @pass_minute(scene.place, scene)
   }
 
   if @scene_matter() is some(index) { @unanswered.push(@matters.remove(index).trouble) }
   if scene == :elevator {
-    @draughts.append(hotel.doorway(:elevator, setup.route.elevator_stop, 20))
+    @draughts.append(hotel.doorway(:elevator, @setup.route.elevator_stop, 20))
   }
 }
 
 fn Simulation.scene_matter(self) -> Int? { @matters.find_where(matter => matter.cause is none) }
 
-fn Simulation.pass_minute(edit self, setup: Setup, fruit: Place, scene: Scene?) {
+fn Simulation.pass_minute(edit self, fruit: Place, scene: Scene?) {
+  @spread_smell(fruit, scene)
+  for index in 0..@matters.size { @find_helper(index) }
+  for matter in replace(edit @matters, []) { @attend_to(matter) }
+}
+
+// Begins a minute. The air moves, and noses notice.
+fn Simulation.spread_smell(edit self, fruit: Place, scene: Scene?) {
   @diary.advance()
   for _ in 0..breaths_per_minute {
-    @air.release(fruit, setup.ripeness)
+    @air.release(fruit, @setup.ripeness)
     @air.breathe(@draughts)
   }
 
-  for role in Role.all { @sniff(setup, role) }
-  for index in 0..@matters.size { @find_helper(index) }
-  for matter in replace(edit @matters, []) { @attend_to(matter) }
   @minutes.push(Snapshot { fruit, scene, air: @air })
+  prove smelled_truly(@setup.cast, @diary.entries, @minutes)
+  for done, role in Role.all {
+    invariant @diary.minute == old @diary.minute + 1
+    invariant smelled_truly(@setup.cast, @diary.entries, @minutes)
+    invariant (old @diary).entries.is_prefix_of(@diary.entries)
+    invariant every other: Role {
+      if Int(other) < done and can_smell(@setup.cast, other, @air) {
+        was_reached(@diary.entries, @diary.entries.size, other)
+      }
+    }
+
+    if sniff(edit @diary, @setup, role, @air) is some((trouble, cause)) {
+      // It takes a while to work up to a complaint.
+      @matters.push(Matter { trouble, cause, noticed_at: @diary.minute + @rng.between(2, 9) })
+    }
+  }
 }
 
-fn Simulation.sniff(edit self, setup: Setup, role: Role) {
-  if not @diary.sniff(role, setup.cast, @air) { return }
-  trouble = setup.plot.objections.get(role) else return
+// If this is how they find out, and they object, returns the trouble and the entry that causes it.
+fn sniff(edit diary: Diary, setup: Setup, role: Role, air: Air) -> (Trouble, Size)? {
+  claim diary.minute == old diary.minute and (old diary).entries.is_prefix_of(diary.entries)
+  claim if can_smell(setup.cast, role, air) { was_reached(diary.entries, diary.entries.size, role) }
+  claim every i in (old diary).entries.size..diary.entries.size {
+    diary.entries[i].minute == diary.minute and can_smell(setup.cast, diary.entries[i].who, air)
+  }
 
-  // It takes a while to work up to a complaint.
-  noticed_at = @diary.minute + @rng.between(2, 9)
-  @matters.push(Matter { trouble, cause: @diary.object(role), noticed_at })
+  if not diary.sniff(role, setup.cast, air) { return none }
+  trouble = try setup.plot.objections.get(role)
+  (trouble, diary.object(role))
 }
 
 fn Simulation.is_free(self, role: Role) -> Bool {
