@@ -3,7 +3,7 @@ import random { Rng }
 import ./air { Air }
 import ./cast { Cast, Role }
 import ./diary { Diary, Entry, Kindness, was_reached }
-import ./hotel { Draught, Place }
+import ./hotel { Draught, Place, is_one_step }
 import ./plot
 import ./route { Route, Scene }
 import ./saucers { Pieces }
@@ -36,6 +36,12 @@ type Matter { trouble: Trouble, cause: Size?, noticed_at: Int, errand: Errand? =
 
 // A mercy that has fallen to someone, who may not have been told yet.
 type Errand { mercy: Mercy, minutes_walked: Int = 0 }
+
+spec fn is_carried_in(minutes: [Snapshot]) -> Bool {
+  minutes.size > 0
+    and minutes[0].fruit == :street
+    and every i in 1..minutes.size { is_one_step(minutes[i - 1].fruit, minutes[i].fruit) }
+}
 
 // Whether there's enough of the smell at this person's post for their own nose.
 spec fn can_smell(people: Cast, role: Role, air: Air) -> Bool {
@@ -78,6 +84,7 @@ type Simulation {
   unanswered: List<Trouble> = [],
 }
   claim @minutes.size == @diary.minute + 1 and @minutes[@diary.minute].air == @air
+  claim is_carried_in(@minutes)
   claim smelled_truly(@setup.cast, @diary.entries, @minutes)
   claim nobody_missed_it(@setup.cast, @diary.entries, @minutes)
 
@@ -94,9 +101,16 @@ pub fn draw_setup(seed: Seed) -> Setup {
 }
 
 pub fn run(setup: Setup, take rng: Rng) -> Evening {
-  // Whatever the plot, the evening ends, and the fruit ends it in her room.
   claim terminates
+
+  // Whatever the plot, the fruit is carried from the street to her room, a step at a time.
+  claim is_carried_in(result.minutes)
   claim result.minutes.last() is some(last) and last.fruit == :her_room
+
+  // He's there within three hours, however long he has to wait for help.
+  claim every minute in 180..result.minutes.size { result.minutes[minute].fruit == :her_room }
+
+  // The diary agrees with the air.
   claim smelled_truly(setup.cast, result.diary.entries, result.minutes)
   claim nobody_missed_it(setup.cast, result.diary.entries, result.minutes)
 
@@ -109,9 +123,22 @@ pub fn run(setup: Setup, take rng: Rng) -> Evening {
     minutes: [Snapshot { fruit: :street, scene: none, air: Air.new() }],
   }
 
-  for leg in setup.route.legs { simulation.play_scene(leg.scene, leg.minutes) }
+  legs = setup.route.legs
+  for done, leg in legs {
+    invariant simulation.fruit() == if done == 0 { :street } else { legs[done - 1].scene.place }
+    invariant simulation.diary.minute <= done * (route.longest_leg + longest_dawdle)
 
-  for _ in 0..longest_aftermath {
+    simulation.play_scene(leg.scene, leg.minutes)
+  }
+
+  spec arrival = simulation.minutes.size
+  for done in 0..longest_aftermath {
+    invariant simulation.fruit() is :fourth_floor | :her_room
+    invariant simulation.minutes.size == arrival + done
+    invariant every i in arrival..simulation.minutes.size {
+      simulation.minutes[i].fruit == :her_room
+    }
+
     if simulation.matters.is_empty() { break }
     simulation.pass_minute(:her_room, none)
   }
@@ -126,13 +153,22 @@ pub fn run(setup: Setup, take rng: Rng) -> Evening {
   }
 }
 
+spec fn Simulation.fruit(self) -> Place { @minutes[@minutes.size - 1].fruit }
+
 fn Simulation.play_scene(edit self, scene: Scene, minutes: Int) {
+  proved require is_one_step(@fruit(), scene.place) and minutes >= 1
+  claim @fruit() == scene.place
+  claim @diary.minute <= old @diary.minute + minutes + longest_dawdle
+
   // What's under his nose comes before anything else.
   if @setup.plot.scenes.get(scene) is some(trouble) {
     @matters.insert(0, Matter { trouble, cause: none, noticed_at: @diary.minute })
   }
 
   for elapsed in 0..minutes + longest_dawdle {
+    invariant @fruit() == if elapsed == 0 { (old self).fruit() } else { scene.place }
+    invariant @diary.minute == old @diary.minute + elapsed
+
     if elapsed >= minutes and @scene_matter() is none { break }
     @pass_minute(scene.place, scene)
   }
@@ -146,6 +182,9 @@ fn Simulation.play_scene(edit self, scene: Scene, minutes: Int) {
 fn Simulation.scene_matter(self) -> Int? { @matters.find_where(matter => matter.cause is none) }
 
 fn Simulation.pass_minute(edit self, fruit: Place, scene: Scene?) {
+  proved require is_one_step(@fruit(), fruit)
+  claim @minutes == old @minutes + [Snapshot { fruit, scene, air: @air }]
+
   @spread_smell(fruit, scene)
   for index in 0..@matters.size { @find_helper(index) }
   for matter in replace(edit @matters, []) { @attend_to(matter) }
@@ -153,6 +192,9 @@ fn Simulation.pass_minute(edit self, fruit: Place, scene: Scene?) {
 
 // Begins a minute. The air moves, and noses notice.
 fn Simulation.spread_smell(edit self, fruit: Place, scene: Scene?) {
+  proved require is_one_step(@fruit(), fruit)
+  claim @minutes == old @minutes + [Snapshot { fruit, scene, air: @air }]
+
   @diary.advance()
   for _ in 0..breaths_per_minute {
     @air.release(fruit, @setup.ripeness)

@@ -24,6 +24,22 @@ pub table Place | floor: Int | title: Str {
   fourth_duct   | 4          | "the fourth-floor duct"
 }
 
+// Whether he can get from one place to the other without passing through a third. If he leaves the
+// elevator at the second floor, the stairs are right beside it.
+pub spec fn is_one_step(from: Place, to: Place) -> Bool {
+  from == to or match from {
+    :street => to is :porch
+    :porch => to is :lobby
+    :lobby => to is :lounge | :elevator
+    :lounge => to is :lobby
+    :elevator => to is :stairs | :third_floor | :fourth_floor
+    :third_floor => to is :stairs
+    :stairs => to is :fourth_floor
+    :fourth_floor => to is :her_room
+    else => false
+  }
+}
+
 pub type Percent = Int where 0 <= it <= 100
 
 // In each breath of the building, this share of the air in `from` moves to `to`.

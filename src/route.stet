@@ -1,6 +1,6 @@
 // His way from the street to her door.
 import random { Rng }
-import ./hotel { Place }
+import ./hotel { Place, is_one_step }
 
 // He spends at least `minutes` on each scene. He is old, and it weighs four kilos.
 pub table Scene  | place: Place  | minutes: Int {
@@ -14,8 +14,16 @@ pub table Scene  | place: Place  | minutes: Int {
   last_door      | :fourth_floor | 4
 }
 
+pub const longest_leg = 7
+
 pub data Leg { scene: Scene, minutes: Int }
-pub data Route { legs: List<Leg>, elevator_stop: Place }
+
+pub type Route { pub readonly legs: List<Leg>, pub readonly elevator_stop: Place }
+  // It runs from the porch to her door, and makes no jump on the way.
+  claim 1 <= @legs.size <= Scene.all.size
+  claim @legs[0].scene == :porch and @legs[@legs.size - 1].scene == :last_door
+  claim every i in 1..@legs.size { is_one_step(@legs[i - 1].scene.place, @legs[i].scene.place) }
+  claim every leg in @legs { 1 <= leg.minutes <= longest_leg }
 
 pub fn plan(edit rng: Rng) -> Route {
   elevator_stop: Place = match rng.below(3) {
