@@ -8,6 +8,7 @@ pub type Air { whiffs: List<Int> }
 
 pub fn Air.new() -> Air {
   claim every place: Place { result.at(place) == 0 }
+  claim result.total() == 0
 
   Air { whiffs: List.filled(Place.all.size, 0) }
 }
@@ -18,6 +19,7 @@ pub spec fn Air.total(self) -> Int { @whiffs.sum() }
 
 // The fruit gives off some smell where it is, and nowhere else.
 pub fn Air.release(edit self, place: Place, amount: Size) {
+  claim @total() == (old self).total() + amount
   claim @at(place) == (old self).at(place) + amount
   claim every other: Place {
     if other != place { @at(other) == (old self).at(other) }

@@ -11,6 +11,7 @@ import ./seeds { Seed }
 import ./trouble { Mercy, Plot, Trouble }
 
 const breaths_per_minute = 2
+const ripest = 12_000
 const chance_of_consequence = 0.75
 
 // He dawdles this long for help that's on its way. Then he goes on, so that he always arrives.
@@ -19,8 +20,10 @@ const longest_dawdle = 15
 // How long the hotel is watched after he has arrived, if it hasn't settled down before.
 const longest_aftermath = 120
 
-// `ripeness` is the whiffs that the fruit gives off in a breath.
-pub data Setup { cast: Cast, route: Route, plot: Plot, ripeness: Size, pieces: Pieces }
+// The whiffs that the fruit gives off in a breath.
+pub type Ripeness = Int where 0 <= it <= ripest
+
+pub data Setup { cast: Cast, route: Route, plot: Plot, ripeness: Ripeness, pieces: Pieces }
 
 // How things stood at the end of a minute. There's no scene before he sets out or once he's home.
 pub data Snapshot { fruit: Place, scene: Scene?, air: Air }
@@ -41,6 +44,12 @@ spec fn is_carried_in(minutes: [Snapshot]) -> Bool {
   minutes.size > 0
     and minutes[0].fruit == :street
     and every i in 1..minutes.size { is_one_step(minutes[i - 1].fruit, minutes[i].fruit) }
+}
+
+spec fn is_all_from_the_fruit(ripeness: Int, minutes: [Snapshot]) -> Bool {
+  every minute, snapshot in minutes {
+    snapshot.air.total() == minute * breaths_per_minute * ripeness
+  }
 }
 
 // Whether there's enough of the smell at this person's post for their own nose.
@@ -85,6 +94,7 @@ type Simulation {
 }
   claim @minutes.size == @diary.minute + 1 and @minutes[@diary.minute].air == @air
   claim is_carried_in(@minutes)
+  claim is_all_from_the_fruit(@setup.ripeness, @minutes)
   claim smelled_truly(@setup.cast, @diary.entries, @minutes)
   claim nobody_missed_it(@setup.cast, @diary.entries, @minutes)
 
@@ -95,7 +105,7 @@ pub fn draw_setup(seed: Seed) -> Setup {
     cast: people,
     route: route.plan(edit rng),
     plot: plot.for_cast(people),
-    ripeness: rng.between(6000, 12_000),
+    ripeness: rng.between(6000, ripest),
     pieces: rng.between(14, 19),
   }
 }
@@ -109,6 +119,9 @@ pub fn run(setup: Setup, take rng: Rng) -> Evening {
 
   // He's there within three hours, however long he has to wait for help.
   claim every minute in 180..result.minutes.size { result.minutes[minute].fruit == :her_room }
+
+  // All the smell came from the fruit. None is given off in the last minute, which is theirs.
+  claim is_all_from_the_fruit(setup.ripeness, result.minutes[..result.minutes.size - 1])
 
   // The diary agrees with the air.
   claim smelled_truly(setup.cast, result.diary.entries, result.minutes)
@@ -196,7 +209,9 @@ fn Simulation.spread_smell(edit self, fruit: Place, scene: Scene?) {
   claim @minutes == old @minutes + [Snapshot { fruit, scene, air: @air }]
 
   @diary.advance()
-  for _ in 0..breaths_per_minute {
+  for breaths in 0..breaths_per_minute {
+    invariant @air.total() == (old @air).total() + breaths * @setup.ripeness
+
     @air.release(fruit, @setup.ripeness)
     @air.breathe(@draughts)
   }

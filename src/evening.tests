@@ -12,7 +12,7 @@ fn evening_with(
   seed: Int,
   scenes: [(Scene, Trouble)],
   objections: [(Role, Trouble)] = [],
-  ripeness: Size = 8000,
+  ripeness: Ripeness = 8000,
 ) -> Evening {
   var rng = random.new(seed)
   plot = Plot { scenes: Map.of_pairs(scenes), objections: Map.of_pairs(objections) }
