@@ -2,6 +2,9 @@
 // rounding.
 import ./hotel { Draught, Place }
 
+// Far more than an evening makes, and few enough that a draught's share can't overflow.
+const most_whiffs = 1 << 50
+
 pub type Air { whiffs: List<Int> }
   claim @whiffs.size == Place.all.size
   claim every amount in @whiffs { amount >= 0 }
@@ -19,6 +22,8 @@ pub spec fn Air.total(self) -> Int { @whiffs.sum() }
 
 // The fruit gives off some smell where it is, and nowhere else.
 pub fn Air.release(edit self, place: Place, amount: Size) {
+  proved require @total() + amount <= most_whiffs
+  claim never panics
   claim @total() == (old self).total() + amount
   claim @at(place) == (old self).at(place) + amount
   claim every other: Place {
@@ -30,6 +35,8 @@ pub fn Air.release(edit self, place: Place, amount: Size) {
 
 // Moves the air along every draught once.
 pub fn Air.breathe(edit self, draughts: [Draught]) {
+  proved require @total() <= most_whiffs
+  claim never panics
   claim @total() == (old self).total()
 
   // The smell never jumps: a place only gains by a draught from one that already smelled.
@@ -41,11 +48,14 @@ pub fn Air.breathe(edit self, draughts: [Draught]) {
 
   before = copy @whiffs
   for draught in draughts {
+    invariant @whiffs.sum() == before.sum() and every amount in @whiffs { amount >= 0 }
+
     from = Int(draught.from)
 
     // What has only just arrived waits for the next breath.
     moved = min(before[from], @whiffs[from]) * draught.share / 100
     @whiffs[from] -= moved
+    prove @whiffs[Int(draught.to)] <= @whiffs.sum()
     @whiffs[Int(draught.to)] += moved
   }
 }

@@ -66,7 +66,11 @@ pub type Diary { pub readonly entries: List<Entry> = [], pub readonly minute: In
 
 pub fn Diary.new() -> Diary { Diary {} }
 
-pub fn Diary.advance(edit self) { @minute += 1 }
+pub fn Diary.advance(edit self) {
+  proved require @minute < Int.max_value()
+
+  @minute += 1
+}
 
 pub fn Diary.knows(self, role: Role) -> Bool {
   claim result == was_reached(@entries, @entries.size, role)

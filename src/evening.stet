@@ -20,6 +20,10 @@ const longest_dawdle = 15
 // How long the hotel is watched after he has arrived, if it hasn't settled down before.
 const longest_aftermath = 120
 
+// For the proofs, in minutes. The longest route, with every dawdle, is within the first.
+const latest_arrival = 180
+const longest_evening = latest_arrival + longest_aftermath
+
 // The whiffs that the fruit gives off in a breath.
 pub type Ripeness = Int where 0 <= it <= ripest
 
@@ -82,6 +86,19 @@ spec fn nobody_missed_it(people: Cast, entries: [Entry], minutes: [Snapshot]) ->
   }
 }
 
+spec fn can_be_told(entries: [Entry], role: Role) -> Bool {
+  role.is_staff and any other: Role { other.is_staff and was_reached(entries, entries.size, other) }
+}
+
+// Its cause is in the diary, and whoever it has fallen to either knows or can be told.
+spec fn is_in_hand(entries: [Entry], matter: Matter) -> Bool {
+  (matter.cause is none or matter.cause is some(cause) and cause < entries.size)
+    and if matter.errand is some(errand) {
+      was_reached(entries, entries.size, errand.mercy.helper)
+        or can_be_told(entries, errand.mercy.helper)
+    }
+}
+
 type Simulation {
   setup: read Setup,
   rng: Rng,
@@ -93,6 +110,7 @@ type Simulation {
   unanswered: List<Trouble> = [],
 }
   claim @minutes.size == @diary.minute + 1 and @minutes[@diary.minute].air == @air
+  claim every matter in @matters { is_in_hand(@diary.entries, matter) }
   claim is_carried_in(@minutes)
   claim is_all_from_the_fruit(@setup.ripeness, @minutes)
   claim smelled_truly(@setup.cast, @diary.entries, @minutes)
@@ -112,13 +130,16 @@ pub fn draw_setup(seed: Seed) -> Setup {
 
 pub fn run(setup: Setup, take rng: Rng) -> Evening {
   claim terminates
+  claim never panics
 
   // Whatever the plot, the fruit is carried from the street to her room, a step at a time.
   claim is_carried_in(result.minutes)
   claim result.minutes.last() is some(last) and last.fruit == :her_room
 
   // He's there within three hours, however long he has to wait for help.
-  claim every minute in 180..result.minutes.size { result.minutes[minute].fruit == :her_room }
+  claim every minute in latest_arrival..result.minutes.size {
+    result.minutes[minute].fruit == :her_room
+  }
 
   // All the smell came from the fruit. None is given off in the last minute, which is theirs.
   claim is_all_from_the_fruit(setup.ripeness, result.minutes[..result.minutes.size - 1])
@@ -169,7 +190,9 @@ pub fn run(setup: Setup, take rng: Rng) -> Evening {
 spec fn Simulation.fruit(self) -> Place { @minutes[@minutes.size - 1].fruit }
 
 fn Simulation.play_scene(edit self, scene: Scene, minutes: Int) {
-  proved require is_one_step(@fruit(), scene.place) and minutes >= 1
+  proved require is_one_step(@fruit(), scene.place) and 1 <= minutes <= route.longest_leg
+  proved require @diary.minute < latest_arrival
+  claim never panics
   claim @fruit() == scene.place
   claim @diary.minute <= old @diary.minute + minutes + longest_dawdle
 
@@ -195,17 +218,25 @@ fn Simulation.play_scene(edit self, scene: Scene, minutes: Int) {
 fn Simulation.scene_matter(self) -> Int? { @matters.find_where(matter => matter.cause is none) }
 
 fn Simulation.pass_minute(edit self, fruit: Place, scene: Scene?) {
-  proved require is_one_step(@fruit(), fruit)
+  proved require is_one_step(@fruit(), fruit) and @diary.minute < longest_evening
+  claim never panics
   claim @minutes == old @minutes + [Snapshot { fruit, scene, air: @air }]
 
   @spread_smell(fruit, scene)
   for index in 0..@matters.size { @find_helper(index) }
-  for matter in replace(edit @matters, []) { @attend_to(matter) }
+  matters = replace(edit @matters, [])
+  spec before = @diary.entries
+  for matter in take matters {
+    invariant before.is_prefix_of(@diary.entries)
+
+    @attend_to(matter)
+  }
 }
 
 // Begins a minute. The air moves, and noses notice.
 fn Simulation.spread_smell(edit self, fruit: Place, scene: Scene?) {
-  proved require is_one_step(@fruit(), fruit)
+  proved require is_one_step(@fruit(), fruit) and @diary.minute < longest_evening
+  claim never panics
   claim @minutes == old @minutes + [Snapshot { fruit, scene, air: @air }]
 
   @diary.advance()
@@ -257,6 +288,10 @@ fn floors_between(a: Place, b: Place) -> Int { (a.floor - b.floor).abs() }
 // Who would whisper to `role`: whoever caused the trouble, or else the nearest of the staff who
 // knows.
 fn Simulation.messenger(self, role: Role, cause: Size?) -> Role? {
+  proved require if cause is some(index) { index < @diary.entries.size }
+  claim never panics
+  claim (result is not none) == can_be_told(@diary.entries, role)
+
   if not role.is_staff { return none }
   culprit = cause.map(index => @diary.entries[index].who)
   place = @diary.place_of(role)
@@ -266,6 +301,10 @@ fn Simulation.messenger(self, role: Role, cause: Size?) -> Role? {
 }
 
 fn Simulation.find_helper(edit self, index: Int) {
+  proved require 0 <= index < @matters.size
+  claim never panics
+  claim @matters.size == (old @matters).size
+
   matter = @matters[index]
   if matter.errand is not none or matter.noticed_at > @diary.minute { return }
 
@@ -280,6 +319,10 @@ fn Simulation.find_helper(edit self, index: Int) {
 
 // Spends a minute on a matter, and puts it back if that doesn't settle it.
 fn Simulation.attend_to(edit self, take matter: Matter) {
+  proved require is_in_hand(@diary.entries, matter)
+  claim never panics
+  claim (old @diary).entries.is_prefix_of(@diary.entries)
+
   edit errand = matter.errand else {
     @matters.push(matter)
     return
