@@ -3,7 +3,7 @@
 // The lines may be told in many orders, so they keep to these rules:
 // - A trouble's setup says again what caused it, since that may have been a page ago.
 // - Only a scene's own mercies say where he is. The others may happen after he has arrived.
-// - A clue rests on his account, or else on something that reached her room.
+// - A clue's source says what its guess rests on: his account, or something that reached her room.
 // - No account says why anyone did anything, except wrongly.
 import ./cast { Cast }
 import ./plot/complaint

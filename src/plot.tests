@@ -2,6 +2,7 @@
 import ./cast { Role }
 import ./evening { Evening, Setup }
 import ./hotel { Place }
+import ./page
 import ./route
 import ./seeds { Seed }
 import ./trouble { Mercy, Trouble }
@@ -97,6 +98,29 @@ test "each deed names the person who does it" (seed: Seed) {
   setup = evening.draw_setup(seed)
   for mercy in every_mercy(setup.plot) {
     expect mercy.deed.replace("\n", " ").contains(setup.cast.person(mercy.helper).name)
+  }
+}
+
+test "a guess's words agree with its source" {
+  for mercy in every_mercy(evening.draw_setup(0).plot) {
+    clue = mercy.clue else continue
+    guess = page.flowed(clue.guess)
+    expect (clue.source == :the_duct) == (guess.contains("duct") or guess.contains("smell"))
+    senses = ["had heard", "had watched", "come up the", "come up through"]
+    if senses.any(words => guess.contains(words)) { expect clue.source is :the_duct | :her_room }
+  }
+}
+
+// Any other mercy may be done after he has arrived, when he has no account to give of it.
+test "a guess from his account rests on a scene's own mercy, of which he gives one" {
+  plot = evening.draw_setup(0).plot
+  in_scenes = plot.scenes.values().flat_map(trouble => copy trouble.mercies)
+  next =
+    in_scenes.filter_map(mercy => copy mercy.leads_to).flat_map(trouble => copy trouble.mercies)
+  expect in_scenes.all(mercy => mercy.account is not none)
+  for mercy in every_mercy(plot) {
+    if mercy.clue?.source == :his_account { expect in_scenes.any(own => own.deed == mercy.deed) }
+    if mercy.clue?.source == :account_of_cause { expect next.any(own => own.deed == mercy.deed) }
   }
 }
 

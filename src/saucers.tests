@@ -2,7 +2,7 @@ import ./diary { Kindness }
 import ./trouble { Clue, Mercy }
 
 fn deed(who: Role, leaves_clue: Bool, cause: Size? = none) -> Entry {
-  clue: Clue? = if leaves_clue { Clue { guess: "", note: "" } } else { none }
+  clue: Clue? = if leaves_clue { Clue { source: :her_room, guess: "", note: "" } } else { none }
   kindness = Kindness { setup: "", mercy: Mercy { helper: who, deed: "", clue }, cause }
   Entry { minute: 1, who, place: :lobby, what: :helped(kindness) }
 }

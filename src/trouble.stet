@@ -25,8 +25,15 @@ pub data Mercy {
   leads_to: Trouble? = none,
 }
 
-// How she can guess a mercy, from his account or from what reached her room, and what she writes.
-pub data Clue { guess: Text, note: Text }
+// How she can guess a mercy, and what she writes.
+pub data Clue { source: Source, guess: Text, note: Text }
+
+// What a guess rests on. She can only make it if that got to her.
+pub type Source =
+  | his_account       // What he made of this mercy.
+  | account_of_cause  // What he made of the mercy that made this one necessary.
+  | the_duct          // A smell or a sound that came up the duct.
+  | her_room          // Anything else that she could hear, see or feel there.
 
 // What a mercy does to the air.
 pub type Effect = nothing | opens(Draught) | shuts(Place)

@@ -22,6 +22,7 @@ pub fn guest_complains(cast: Cast) -> Trouble {
           "They've had a lot of custard."
           """,
         clue: Clue {
+          source: :the_duct,
           guess: """
             A duct carries voices as well as smells, and she had heard the maid take it all upon the
             plumbing.
@@ -37,6 +38,7 @@ pub fn guest_complains(cast: Cast) -> Trouble {
           It was made once a year, for a very few guests, who understood such things.
           """,
         clue: Clue {
+          source: :the_duct,
           guess: """
             A duct carries voices as well as smells, and she had heard the maid, two floors down,
             say "soup" without a tremor.
@@ -80,6 +82,7 @@ fn drains_reported(cast: Cast) -> Trouble {
           """,
         account: "Someone was hammering on a pipe. I understand they have trouble with the drains.",
         clue: Clue {
+          source: :her_room,
           guess: "She had heard pipes mended and she had heard pipes hit, and knew the difference.",
           note: "There is nothing wrong with your pipes.",
         },
@@ -93,6 +96,7 @@ fn drains_reported(cast: Cast) -> Trouble {
           {cast.neighbor.name} that this was where drains were turned off.
           """,
         clue: Clue {
+          source: :her_room,
           guess: """
             The grille over her bed had hummed since the day they came, and tonight it stopped.
             """,
@@ -121,6 +125,7 @@ fn water_off(cast: Cast) -> Trouble {
           get on the hands.
           """,
         clue: Clue {
+          source: :her_room,
           guess: "There was a can of hot water outside the door, and she knew the porter's tread.",
           note: "The lime was a good thought.",
         },
@@ -173,6 +178,7 @@ fn soup_ordered(cast: Cast) -> Trouble {
           finished the bowl and said that it had been better last year.
           """,
         clue: Clue {
+          source: :the_duct,
           guess: """
             Later a second smell had come up the duct, like a portrait of the first by someone who
             had only had it described.
@@ -200,6 +206,7 @@ fn suite_unmade(cast: Cast) -> Trouble {
           chocolate on the pillow as the handle turned. Her shift had ended at six.
           """,
         clue: Clue {
+          source: :her_room,
           guess: "She had heard ninety chairs go past her door, and the maid's shoes under each.",
           note: "Sit down to eat this. You have chairs.",
         },

@@ -24,6 +24,7 @@ pub fn key_needed(cast: Cast) -> Trouble {
           goat with me.
           """,
         clue: Clue {
+          source: :his_account,
           guess: "No stapler, she thought, is as interesting as that.",
           note: "I hope the stapler is better.",
         },
@@ -41,6 +42,7 @@ pub fn key_needed(cast: Cast) -> Trouble {
           modern ones, for I never heard it ring.
           """,
         clue: Clue {
+          source: :his_account,
           guess: "She asked him to tell her again about the telephone that didn't ring.",
           note: "For when you are off the telephone.",
         },
@@ -58,6 +60,7 @@ pub fn key_needed(cast: Cast) -> Trouble {
           to criticize, but I would not employ her in a bank.
           """,
         clue: Clue {
+          source: :his_account,
           guess: "Those lilies had stood in the middle of the lobby all week.",
           note: "This is stronger than lilies.",
         },
@@ -110,6 +113,7 @@ fn phantom_booking(cast: Cast) -> Trouble {
           """,
         account: "About then a dozen men began to sing, which covered any noise I made.",
         clue: Clue {
+          source: :her_room,
           guess: """
             From her window she had watched a man in gold braid empty an entire taxi rank.
             """,

@@ -22,6 +22,7 @@ pub fn wrong_door(cast: Cast) -> Trouble {
           intelligence from such people.
           """,
         clue: Clue {
+          source: :his_account,
           guess: """
             The maid had done their room every day, and had never said a word to that trolley.
             """,
@@ -38,6 +39,7 @@ pub fn wrong_door(cast: Cast) -> Trouble {
           A workman was cleaning a large number 3, which confirmed what I already suspected.
           """,
         clue: Clue {
+          source: :his_account,
           guess: "She did not believe that numbers are taken for walks to be cleaned.",
           note: "With thanks for the 3.",
         },
@@ -66,6 +68,7 @@ pub fn out_of_breath(cast: Cast) -> Trouble {
           from being stolen.
           """,
         clue: Clue {
+          source: :his_account,
           guess: """
             She knew how many stairs he had in him, and the stool had been on the last of them.
             """,
@@ -85,6 +88,7 @@ pub fn out_of_breath(cast: Cast) -> Trouble {
           to help.
           """,
         clue: Clue {
+          source: :his_account,
           guess: "In fifty years of keeping house she had never known a towel try to get up.",
           note: "I hope the towels gave no more trouble.",
         },
@@ -101,6 +105,7 @@ pub fn out_of_breath(cast: Cast) -> Trouble {
           it, with rests. At my age!
           """,
         clue: Clue {
+          source: :his_account,
           guess: """
             Ninety seconds, she thought. It takes him longer than that to get out of a chair.
             """,
@@ -127,6 +132,7 @@ fn no_stool(cast: Cast) -> Trouble {
           on the strength of {pianist.his} thighs. It was thought to be unusually full of feeling.
           """,
         clue: Clue {
+          source: :account_of_cause,
           guess: """
             If the stool had been on the stairs, then what had that poor pianist been sitting on?
             """,

@@ -22,6 +22,7 @@ pub fn shut_in(cast: Cast) -> Trouble {
           very gracious about it.
           """,
         clue: Clue {
+          source: :his_account,
           guess: "There is no such cheese, she thought, not even in France.",
           note: "To go with your cheese.",
         },
@@ -39,6 +40,7 @@ pub fn shut_in(cast: Cast) -> Trouble {
           other people are going through.
           """,
         clue: Clue {
+          source: :his_account,
           guess: "She had read that certificate herself, and had not found it sad.",
           note: "I am told you were upset. Eat something.",
         },
@@ -56,6 +58,7 @@ pub fn shut_in(cast: Cast) -> Trouble {
           It suited me, as it happened.
           """,
         clue: Clue {
+          source: :his_account,
           guess: "She counted on her fingers how many people it takes to fill an elevator.",
           note: "I hope you are not too full for this.",
         },
@@ -73,6 +76,7 @@ pub fn shut_in(cast: Cast) -> Trouble {
           chance in conversation.
           """,
         clue: Clue {
+          source: :his_account,
           guess: "She asked him how, exactly, it had come up.",
           note: "What a pity about your nose. You will have to take my word.",
         },
@@ -154,6 +158,7 @@ fn couple_stranded(cast: Cast) -> Trouble {
           Someone was playing a wedding waltz. I thought of ours, but kept my mind on the job.
           """,
         clue: Clue {
+          source: :her_room,
           guess: "A waltz had come up the stairs, played much louder than a waltz needs to be.",
           note: "We had that one too.",
         },

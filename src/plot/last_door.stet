@@ -28,6 +28,7 @@ pub fn no_hand_free(cast: Cast) -> Trouble {
           my cheek.
           """,
         clue: Clue {
+          source: :his_account,
           guess: """
             Nobody could hold that cardigan for one second and believe that it was a cardigan.
             """,
@@ -48,6 +49,7 @@ pub fn no_hand_free(cast: Cast) -> Trouble {
           didn't. Shy, I expect.
           """,
         clue: Clue {
+          source: :her_room,
           guess: "She had heard those slippers come along the corridor angry, and go away slowly.",
           note: "It is better than it smells. So are most people.",
         },
@@ -61,6 +63,7 @@ pub fn no_hand_free(cast: Cast) -> Trouble {
           """,
         account: "Then the maid unlocked our door by mistake. I shall leave her something anyway.",
         clue: Clue {
+          source: :his_account,
           guess: "That maid had never made a mistake about a door.",
           note: "For the best mistake of the evening.",
         },
@@ -75,6 +78,7 @@ pub fn no_hand_free(cast: Cast) -> Trouble {
           """,
         account: "There happened to be a table. A good tactician uses the terrain.",
         clue: Clue {
+          source: :her_room,
           guess: "She had heard the table arrive, at a run.",
           note: "I hope the shoelace holds.",
         },

@@ -23,6 +23,7 @@ pub fn cardigan_slips(cast: Cast) -> Trouble {
           all eyes.
           """,
         clue: Clue {
+          source: :his_account,
           guess: "She had raised four children, and not one had ever volunteered.",
           note: "For a very brave lady. I know it was not you.",
         },
@@ -39,6 +40,7 @@ pub fn cardigan_slips(cast: Cast) -> Trouble {
           bow. I had forgotten that I knew how to do that.
           """,
         clue: Clue {
+          source: :his_account,
           guess: "He had never tied a bow in his life, and this one had jam on it.",
           note: "The hedgehog has woken up, and sends you this.",
         },
@@ -55,6 +57,7 @@ pub fn cardigan_slips(cast: Cast) -> Trouble {
           very surprised, poor man. I sang, to avoid suspicion.
           """,
         clue: Clue {
+          source: :his_account,
           guess: "She thought that a man is not usually surprised by the date of his own birthday.",
           note: "Many happy returns to whoever it was.",
         },

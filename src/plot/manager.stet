@@ -34,6 +34,7 @@ pub fn manager_stirs(cast: Cast) -> Trouble {
           I regret to say that the kitchen was burning something. It quite spoiled the air.
           """,
         clue: Clue {
+          source: :the_duct,
           guess: """
             She had smelled onions burning, and could tell that it was being done by an expert.
             """,
@@ -60,6 +61,7 @@ pub fn manager_stirs(cast: Cast) -> Trouble {
           """,
         account: "The piano was playing a tango, and I may have dipped the bundle slightly.",
         clue: Clue {
+          source: :her_room,
           guess: """
             A tango had come up through the building, and it had plainly been aimed at someone.
             """,
@@ -115,6 +117,7 @@ fn smoke_alarm(cast: Cast) -> Trouble {
           """,
         account: "There was a fire drill of some kind, and I am told that I passed.",
         clue: Clue {
+          source: :her_room,
           guess: """
             Nobody tests a fire bell at dinnertime, and nobody is so out of breath from a test.
             """,
@@ -157,6 +160,7 @@ fn cat_wanted(cast: Cast) -> Trouble {
           """,
         account: "I heard a cat. They should not allow animals in a hotel; it is unhygienic.",
         clue: Clue {
+          source: :her_room,
           guess: "She had heard a cat, and it had been in B flat.",
           note: "For the cat.",
         },

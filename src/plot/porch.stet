@@ -24,6 +24,7 @@ pub fn parcel_at_the_door(cast: Cast) -> Trouble {
           wall, and could hardly be bothered to reach the door.
           """,
         clue: Clue {
+          source: :his_account,
           guess: "She knew just where on that wall the notice was, and how wide the doorman was.",
           note: "For standing where you stood.",
         },
@@ -40,6 +41,7 @@ pub fn parcel_at_the_door(cast: Cast) -> Trouble {
           The doorman opened both doors for me and complained of the heat. I think he may drink.
           """,
         clue: Clue {
+          source: :his_account,
           guess: """
             She looked at the sleet on the window, and thought about a man who felt the heat.
             """,
@@ -60,6 +62,7 @@ pub fn parcel_at_the_door(cast: Cast) -> Trouble {
           little, at some cost to my forearms.
           """,
         clue: Clue {
+          source: :his_account,
           guess: "The doorman had shown her photographs of five children. He knew what one was.",
           note: "The baby is doing well.",
         },
@@ -113,6 +116,7 @@ fn cold_lounge(cast: Cast) -> Trouble {
           """,
         account: "The radiators started knocking just then, which was a useful diversion.",
         clue: Clue {
+          source: :her_room,
           guess: "Her radiator had been cold since they came, and tonight it was too hot to touch.",
           note: "For whoever is downstairs with the fire. First time I have been warm.",
         },
@@ -125,6 +129,7 @@ fn cold_lounge(cast: Cast) -> Trouble {
           """,
         account: "The pianist struck up a polka, and I was careful not to move in time to it.",
         clue: Clue {
+          source: :the_duct,
           guess: "Every night the same Chopin had come up the duct, and tonight a polka.",
           note: "I liked the fast one.",
         },

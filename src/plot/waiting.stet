@@ -23,6 +23,7 @@ pub fn crowd_coming(cast: Cast) -> Trouble {
           But the porter had got his foot stuck in the other elevator, and they all went to look.
           """,
         clue: Clue {
+          source: :his_account,
           guess: """
             That porter had been working those doors for years, and had never been stuck in one.
             """,
@@ -41,6 +42,7 @@ pub fn crowd_coming(cast: Cast) -> Trouble {
           But the porter, a clumsy fellow, upset his cart right between us. I shall not report him.
           """,
         clue: Clue {
+          source: :his_account,
           guess: "She had seen that porter carry a wedding cake and a harp at the same time.",
           note: "Do not drop this.",
         },
@@ -58,6 +60,7 @@ pub fn crowd_coming(cast: Cast) -> Trouble {
           myself.
           """,
         clue: Clue {
+          source: :his_account,
           guess: "She loved him dearly, but nobody had ever taken him for somebody.",
           note: "Thank you for the rope. He will talk of it for years.",
         },
@@ -93,6 +96,7 @@ fn crowd_stuck(cast: Cast) -> Trouble {
           I could hear singing in the other shaft. Some people have nothing on their minds.
           """,
         clue: Clue {
+          source: :her_room,
           guess: """
             She had heard a piano in an elevator shaft, and pianos do not go there by themselves.
             """,
