@@ -25,6 +25,8 @@
 - A kindness that can cause trouble does so three times in four, and that may go on after he has arrived.
 - She can guess a helper from his account, or from what she heard, saw or smelled in her room. If she can
   guess several of one person's kindnesses, her note is about the last.
+- His account stops when he arrives, so she can't guess a later deed from it, except by way of its cause.
+  Nothing comes to her up the duct unless it's done at least two minutes before the damper is closed.
 - A helper with a saucer gives half to one without, who cleared up after them. It comes out of the
   helper's piece, and never the couple's.
 - The first chapter that ends at or after the minute when she smells it reports the fourth-floor duct,

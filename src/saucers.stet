@@ -9,26 +9,78 @@ pub type Pieces = Int where 14 <= it <= 19
 pub data Saucer { helper: Role, entry: Size }
 pub data Sharing { saucers: List<Saucer>, kept: Int }
 
-// Whether this entry is a kindness by `helper` that left her something to go on.
-spec fn gives_away(entry: Entry, helper: Role) -> Bool {
-  entry.who == helper and entry.what is :helped(kindness) and kindness.mercy.clue is not none
+// What's done downstairs needs this long to get past the damper, even from the kitchen.
+pub const minutes_to_damper = 2
+
+// Whether he saw or heard this kindness on his way up. He gives no account of anything later.
+spec fn is_in_his_account(entry: Entry, arrival: Int) -> Bool {
+  entry.minute < arrival and entry.what is :helped(kindness) and kindness.mercy.account is not none
 }
 
-pub fn share(pieces: Pieces, entries: [Entry]) -> Sharing {
-  // Every thank-you answers something that its receiver really did.
+spec fn is_duct_shut_before(entries: [Entry], minute: Int) -> Bool {
+  any entry in entries {
+    entry.minute < minute and entry.what is :helped(kindness) and kindness.mercy.effect is :shuts(_)
+  }
+}
+
+// Whether this entry is a kindness with a clue, and what the clue rests on really got to her.
+spec fn can_guess(entries: [Entry], entry: Entry, arrival: Int) -> Bool {
+  :helped(kindness) = entry.what else return false
+  clue = kindness.mercy.clue else return false
+  match clue.source {
+    :his_account => is_in_his_account(entry, arrival)
+    :account_of_cause => kindness.cause is some(cause)
+      and cause < entries.size
+      and is_in_his_account(entries[cause], arrival)
+    :the_duct => not is_duct_shut_before(entries, entry.minute + minutes_to_damper)
+    :her_room => true
+  }
+}
+
+spec fn gives_away(entries: [Entry], entry: Entry, helper: Role, arrival: Int) -> Bool {
+  entry.who == helper and can_guess(entries, entry, arrival)
+}
+
+fn he_told_her(entry: Entry, arrival: Int) -> Bool {
+  :helped(kindness) = entry.what else return false
+  kindness.mercy.account is not none and entry.minute < arrival
+}
+
+fn clue_reached_her(entries: [Entry], entry: Entry, arrival: Int) -> Bool {
+  claim result == can_guess(entries, entry, arrival)
+
+  :helped(kindness) = entry.what else return false
+  clue = kindness.mercy.clue else return false
+  match clue.source {
+    :his_account => he_told_her(entry, arrival)
+    :account_of_cause => kindness.cause is some(index) and he_told_her(entries[index], arrival)
+    :the_duct => entries.all(other => {
+      :helped(deed) = other.what else return true
+      deed.mercy.effect is not :shuts(_) or other.minute - entry.minute >= minutes_to_damper
+    })
+    :her_room => true
+  }
+}
+
+// `arrival` is the first minute that he spends in her room.
+pub fn share(pieces: Pieces, entries: [Entry], arrival: Int) -> Sharing {
+  // Every thank-you answers something that its receiver really did, and that she could guess.
   claim every saucer in result.saucers {
-    saucer.entry < entries.size and gives_away(entries[saucer.entry], saucer.helper)
+    saucer.entry < entries.size
+      and gives_away(entries, entries[saucer.entry], saucer.helper, arrival)
   }
 
   // If she can guess several of one person's kindnesses, it's for the last.
   claim every saucer in result.saucers {
-    every later in saucer.entry + 1..entries.size { not gives_away(entries[later], saucer.helper) }
+    every later in saucer.entry + 1..entries.size {
+      not gives_away(entries, entries[later], saucer.helper, arrival)
+    }
   }
 
   // Each helper she can guess gets one saucer, and nobody else gets any.
   claim every role: Role {
     result.saucers.count(saucer => saucer.helper == role)
-      == if entries.any(entry => gives_away(entry, role)) { 1 } else { 0 }
+      == if entries.any(entry => gives_away(entries, entry, role, arrival)) { 1 } else { 0 }
   }
 
   // No piece is lost or made up, and there's always enough for two.
@@ -38,12 +90,13 @@ pub fn share(pieces: Pieces, entries: [Entry]) -> Sharing {
   var saucers = List<Saucer>()
   for done, helper in Role.all {
     invariant every role: Role {
+      is_guessed = entries.any(entry => gives_away(entries, entry, role, arrival))
       saucers.count(saucer => saucer.helper == role)
-        == if Int(role) < done and entries.any(entry => gives_away(entry, role)) { 1 } else { 0 }
+        == if Int(role) < done and is_guessed { 1 } else { 0 }
     }
 
     latest = entries.find_last_where(entry => {
-      entry.who == helper and entry.what is :helped(kindness) and kindness.mercy.clue is not none
+      entry.who == helper and clue_reached_her(entries, entry, arrival)
     })
 
     if latest is some(entry) { saucers.push(Saucer { helper, entry }) }

@@ -64,12 +64,21 @@ test "the receptionist grew up near an orchard, and that's told before she helps
   }
 }
 
+fn is_damper_closed(night: Evening, minute: Int) -> Bool {
+  night.diary.entries.any(entry => {
+    entry.minute <= minute
+      and entry.what is :helped(kindness)
+      and kindness.mercy.deed.contains("damper")
+  })
+}
+
 test "each note that she writes is for something that the story has told" (seed: Seed) {
   (story, setup, night) = told(seed)
   var thanked = Set<Role>(), guessable = Set<Role>()
   for entry in night.diary.entries {
     :helped(kindness) = entry.what else continue
     clue = kindness.mercy.clue else continue
+    if clue.source == :the_duct and is_damper_closed(night, entry.minute + 1) { continue }
     guessable.add(entry.who)
     if story.find_bytes("\"{clue.note}\"") is some(at) {
       expect position(story, kindness.mercy.deed) < at
@@ -84,6 +93,45 @@ test "each note that she writes is for something that the story has told" (seed:
   expect thanked == guessable and story.count("* For ") == thanked.size
   expect setup.pieces - thanked.size >= 2
   expect story.contains("That left {page.spelled(setup.pieces - thanked.size)} pieces")
+}
+
+// All that's printed under "As he tells it", a paragraph for each chapter.
+fn his_paragraphs(seed: Seed) -> List<Text> {
+  story = paragraphs(seed)
+  var his = List<Text>()
+  for index, paragraph in story {
+    if paragraph != "~ As he tells it ~" { continue }
+    expect story[index + 2] == "~ What happened ~"
+    his.push(story[index + 1])
+  }
+
+  his
+}
+
+test "a guess from his account is printed only if the account is" (seed: Seed) {
+  (story, _, night) = told(seed)
+  his_words = his_paragraphs(seed).join(" ")
+  for entry in night.diary.entries {
+    :helped(kindness) = entry.what else continue
+    clue = kindness.mercy.clue else continue
+    if not story.contains(page.flowed(clue.guess)) { continue }
+    basis = match clue.source {
+      :his_account => entry
+      :account_of_cause => night.diary.entries[kindness.cause else panic("it has a cause")]
+      :the_duct | :her_room => continue
+    }
+
+    expect basis.what is :helped(seen)
+      and seen.mercy.account is some(account)
+      and his_words.contains(page.flowed(account))
+  }
+}
+
+test "she doesn't smell onions that were burned after the damper was closed" {
+  (story, setup, _) = told(each(44380, 58350, 158803))
+  expect story.cut_text("closed the damper").1 is some(rest) and rest.contains("a pan of onions")
+  expect not story.contains("smelled onions")
+  expect not story.contains("* For {setup.cast.cook.name}, ")
 }
 
 test "she has known since he was four floors below, which isn't told till he's home" (seed: Seed) {

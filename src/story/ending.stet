@@ -49,7 +49,7 @@ pub fn Narrator.tell_of_surprise(edit self, edit sheet: Page) {
 }
 
 pub fn Narrator.tell_of_saucers(edit self, edit sheet: Page, pieces: Pieces) {
-  sharing = saucers.share(pieces, @night.diary.entries)
+  sharing = saucers.share(pieces, @night.diary.entries, chapters.arrival(@night))
   sheet.paragraph([
     """
       They opened it with a shoehorn, and there were {page.spelled(pieces)} pieces. She listened to
