@@ -3,17 +3,7 @@ import sha256
 import ./cast { Role }
 import ./evening { Evening, Setup }
 import ./hotel { Place }
-
-// The story on one line, with the evening that it's about.
-fn told(seed: Seed) -> (Text, Setup, Evening) {
-  setup = evening.draw_setup(seed)
-  night = evening.run(setup, seeds.stream(seed, :evening))
-  (write(seed).words().list().join(" "), setup, night)
-}
-
-fn position(story: Str, passage: Str) -> Int {
-  story.find_bytes(page.flowed(passage)) else panic("the story leaves out: {passage}")
-}
+import ./reading { his_paragraphs, paragraphs, position, time_after, told }
 
 test "every kindness is told once, in order, after how its doer found out" (seed: Seed) {
   (story, setup, night) = told(seed)
@@ -95,19 +85,6 @@ test "each note that she writes is for something that the story has told" (seed:
   expect story.contains("That left {page.spelled(setup.pieces - thanked.size)} pieces")
 }
 
-// All that's printed under "As he tells it", a paragraph for each chapter.
-fn his_paragraphs(seed: Seed) -> List<Text> {
-  story = paragraphs(seed)
-  var his = List<Text>()
-  for index, paragraph in story {
-    if paragraph != "~ As he tells it ~" { continue }
-    expect story[index + 2] == "~ What happened ~"
-    his.push(story[index + 1])
-  }
-
-  his
-}
-
 test "a guess from his account is printed only if the account is" (seed: Seed) {
   (story, _, night) = told(seed)
   his_words = his_paragraphs(seed).join(" ")
@@ -139,11 +116,6 @@ test "she has known since he was four floors below, which isn't told till he's h
   expect position(story, "ROOM {setup.cast.room}")
     < position(story, "{setup.cast.wife.name} had known")
   expect story.contains(", four floors below")
-}
-
-// Each paragraph of the story, on one line.
-fn paragraphs(seed: Seed) -> List<Text> {
-  write(seed).split_text("\n\n").map(paragraph => paragraph.words().list().join(" "))
 }
 
 // The report that's made at this time, if there is one.
@@ -199,17 +171,6 @@ test "the reported climb never goes down or repeats itself" (seed: Seed) {
   floors = paragraphs(seed).flat_map(paragraph => floors_climbed(paragraph))
   expect not floors.is_empty()
   expect floors.is_sorted() and Set.of(floors).size == floors.size
-}
-
-// The first time of day that follows `word`, in minutes after noon.
-fn time_after(text: Str, word: Str) -> Int {
-  for part in text.split_text("{word} ") {
-    (hours, some(rest)) = part.cut(':') else continue
-    hour = hours.to_int() else continue
-    return hour * 60 + (rest.first_bytes(2).to_int() else panic("a time has minutes"))
-  }
-
-  panic("there's no time after: {word}")
 }
 
 // Each floor that the story says the smell has climbed to, after the minute that it says so of.

@@ -1,0 +1,144 @@
+// These compare the finished page with the diary.
+import /src/reading { paragraphs, time_after, told }
+import /src/seeds { Seed }
+
+// The time of day that the page should print for a minute, going by the time in its prologue.
+fn time_of(story: Str, minute: Int) -> Text {
+  time = time_after(story, "At") + minute
+  "{time / 60}:{(time % 60).zero_pad(2)}"
+}
+
+fn times_in(passage: Str) -> List<Text> {
+  passage.words()
+    .filter(word => word.size >= 4 and word[0].is_digit() and word[1] == ':')
+    .map(word => "{word.first_bytes(4)}")
+}
+
+// The sentences that say how someone found out, and the paragraph that they're in.
+data Introduction { passage: Text, paragraph: Text }
+
+// Someone is introduced by name and title. A saucer's paragraph has those too, and is left out.
+fn introductions(seed: Seed, people: Cast, role: Role) -> List<Introduction> {
+  person = people.person(role)
+  var found = List<Introduction>()
+  for paragraph in paragraphs(seed) {
+    if paragraph.starts_with("* For ") { continue }
+    guarded = paragraph.replace("Mr. ", "Mr.~").replace("Mrs. ", "Mrs.~").replace(".\" ", ". ")
+    sentences = guarded.split_text(". ").map(sentence => sentence.replace("~", " "))
+    for index, sentence in sentences {
+      if not sentence.contains("{person.name}, {person.title}") { continue }
+      size = if sentence.starts_with("It was a whisper") { 2 } else { 1 }
+      found.push(Introduction { passage: sentences[index..index + size].join(". "), paragraph })
+    }
+  }
+
+  found
+}
+
+fn takes_part(night: Evening, role: Role) -> Bool {
+  night.diary.entries.any(entry => match entry.what {
+    :smelled => false
+    :was_told(by, _) => by == role or entry.who == role
+    :objected | :helped(_) => entry.who == role
+  })
+}
+
+test "everyone who takes part is introduced once, and nobody else is" (seed: Seed) {
+  (_, setup, night) = told(seed)
+  for role in Role.all {
+    expect introductions(seed, setup.cast, role).size == if takes_part(night, role) { 1 } else { 0 }
+  }
+}
+
+test "whoever smelled it is said to have, at the time that they did" (seed: Seed) {
+  (story, setup, night) = told(seed)
+  for entry in night.diary.entries {
+    if entry.what is not :smelled or not takes_part(night, entry.who) { continue }
+    Introduction { passage, paragraph } = introductions(seed, setup.cast, entry.who)[0]
+    time = time_of(story, entry.minute)
+    expect passage.contains(" smell ") or passage.contains(" breathed in ")
+    expect not passage.contains("whisper")
+    if times_in(passage).is_empty() {
+      // It's told as it happens, with the fruit in front of them.
+      expect paragraph.starts_with("{time}. ") and night.minutes[entry.minute].fruit == entry.place
+    } else {
+      expect times_in(passage) == [time]
+    }
+  }
+}
+
+// Returns how many whispers there were.
+fn check_whispers(seed: Seed) -> Int {
+  (story, setup, night) = told(seed)
+  var count = 0
+  for entry in night.diary.entries {
+    :was_told(by, from) = entry.what else continue
+    passage = introductions(seed, setup.cast, entry.who)[0].passage
+    time = time_of(story, entry.minute)
+    expect passage.contains("whisper") and times_in(passage) == [time]
+    expect passage.replace(",", "").contains("{time} {setup.cast.person(by).name} ")
+    expect passage.contains("passed close by") == (from == entry.place)
+    expect passage.contains("telephone") == (from.floor != entry.place.floor)
+
+    // The reader has already been told how the teller came to know.
+    tellers_passage = introductions(seed, setup.cast, by)[0].passage
+    expect story.cut_text(tellers_passage).1 is some(rest) and rest.contains(passage)
+    count += 1
+  }
+
+  count
+}
+
+test "a whisper is printed with its time, its teller and how far it had to go" (seed: Seed) {
+  _ = check_whispers(seed)
+}
+
+test "the first thirty evenings have whispers to check" {
+  var count = 0
+  for seed in 0..30 { count += check_whispers(Seed(seed)) }
+  expect count >= 10
+}
+
+test "each kindness is printed under the time when it was done" (seed: Seed) {
+  (story, _, night) = told(seed)
+  for entry in night.diary.entries {
+    :helped(kindness) = entry.what else continue
+    timed = paragraphs(seed).filter(paragraph => paragraph.contains(page.flowed(kindness.setup)))
+    expect timed.size == 1 and timed[0].starts_with("{time_of(story, entry.minute)}. ")
+  }
+}
+
+test "she has known since the minute that she smelled it, and he's put where he was" (seed: Seed) {
+  (story, _, night) = told(seed)
+  [smelled] = night.diary.entries.filter(entry => entry.who == :wife) else panic("one entry")
+  place = night.minutes[smelled.minute].fruit.title
+  expect story.contains("had known since {time_of(story, smelled.minute)}, when he was in {place},")
+}
+
+test "those who said nothing are just those who smelled it and took no part" (seed: Seed) {
+  (story, setup, night) = told(seed)
+  names = (story.cut_text("The smell had also reached").1 else "").cut_text("who said nothing").0
+  for role in Role.all {
+    has_smelled = night.diary.entries.any(entry => entry.who == role and entry.what is :smelled)
+    expect names.contains(" {setup.cast.person(role).name}")
+      == (role != :wife and has_smelled and not takes_part(night, role))
+  }
+}
+
+test "each half is printed under its giver's saucer, and no other saucer is shared" (seed: Seed) {
+  (_, setup, night) = told(seed)
+  entries = night.diary.entries
+  sharing = saucers.share(setup.pieces, entries, chapters.arrival(night))
+  thanked = sharing.saucers.map(saucer => saucer.helper)
+  halves = saucers.pass_on(entries, thanked)
+  printed = paragraphs(seed).filter(paragraph => paragraph.starts_with("* For "))
+  expect printed.size == thanked.size
+  for index, giver in thanked {
+    expect printed[index].starts_with("* For {setup.cast.person(giver).name}, ")
+    others = Role.all.filter(role => {
+      role != giver and printed[index].contains(" {setup.cast.person(role).name} ")
+    })
+
+    expect others == halves.filter(half => half.from == giver).map(half => half.to)
+  }
+}
