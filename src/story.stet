@@ -37,8 +37,8 @@ pub fn write(seed: Seed) -> Text uses nothing {
 
   journey = chapters.cut(setup.route, night)
   for index, chapter in journey {
-    entries = chapters.entries_between(night, chapter.from, chapter.until)
-    open_chapter(edit sheet, index + 1, title(chapter.scene), old_man.tell(chapter.scene, entries))
+    accounts = chapters.accounts_between(night, chapter.from, chapter.until)
+    open_chapter(edit sheet, index + 1, title(chapter.scene), old_man.tell(chapter.scene, accounts))
     teller.tell(edit sheet, chapter.from, chapter.until)
     teller.report_spread(edit sheet, chapter.from, chapter.until)
   }

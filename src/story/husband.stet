@@ -1,7 +1,7 @@
-// His own account, which is accurate in every detail and wrong about everything.
+// His own account, which is accurate in every detail and wrong about everything. He never sees
+// the diary, so nothing that he says can depend on who smelled it, whispered or meant to help.
 import random { Rng }
 import /src/cast { Cast, pick }
-import /src/diary { Entry }
 import /src/hotel { Place }
 import /src/route { Scene }
 import ./deck { Deck }
@@ -24,15 +24,14 @@ pub fn Husband.new(take cast: Cast, elevator_stop: Place, take rng: Rng) -> Husb
   Husband { cast, trade, years, elevator_stop, deck: Deck.new(own) }
 }
 
-// What he has to say about a chapter, given what was done in it.
-pub fn Husband.tell(edit self, scene: Scene, entries: [Entry]) -> List<Text> {
-  var passages: List<Text> = [@deck.deal(scene.name, @openings(scene))]
-  for entry in entries {
-    if entry.what is :helped(kindness) and kindness.mercy.account is some(account) {
-      passages.push(account)
-    }
-  }
+// What he has to say about a chapter, given what he made of the things that he saw in it.
+pub fn Husband.tell(edit self, scene: Scene, accounts: [Text]) -> List<Text> {
+  // He leaves nothing out, and whatever he saw, he ends by boasting.
+  claim result.size == accounts.size + 2 and result[1..result.size - 1] == accounts
+  claim boasts.has(result[result.size - 1])
 
+  var passages: List<Text> = [@deck.deal(scene.name, @openings(scene))]
+  passages.extend(accounts)
   passages + [@deck.deal("boast", boasts)]
 }
 
