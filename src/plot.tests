@@ -2,29 +2,15 @@
 import ./cast { Role }
 import ./evening { Evening, Setup }
 import ./hotel { Place }
+import ./mercies { every_mercy }
 import ./page
 import ./route
 import ./seeds { Seed }
-import ./trouble { Mercy, Trouble }
 
 fn simulated(seed: Seed) -> (Setup, Evening) {
   setup = evening.draw_setup(seed)
   result = evening.run(setup, seeds.stream(seed, :evening))
   (setup, result)
-}
-
-fn mercies_below(trouble: Trouble) -> List<Mercy> {
-  var found = List<Mercy>()
-  for mercy in trouble.mercies {
-    found.push(mercy)
-    if mercy.leads_to is some(next) { found.append(mercies_below(next)) }
-  }
-
-  found
-}
-
-fn every_mercy(plot: Plot) -> List<Mercy> {
-  (plot.scenes.values() + plot.objections.values()).flat_map(trouble => mercies_below(trouble))
 }
 
 test "nobody reacts before the smell or a whisper has actually reached them" (seed: Seed) {
