@@ -50,9 +50,9 @@ test "nobody whispers to a guest" (seed: Int) {
   expect helpers(evening).is_empty()
 }
 
-test "one kindness often makes the next necessary" {
+test "one kindness makes the next necessary three times in four" {
   var chains = 0
-  for seed in 0..100 {
+  for seed in 0..400 {
     desk = simple(:lobby, :receptionist, next: simple(:kitchen, :cook))
     entries = evening_with(seed, [(:desk, desk)]).diary.entries
     for entry in entries {
@@ -65,7 +65,7 @@ test "one kindness often makes the next necessary" {
     }
   }
 
-  expect 60 <= chains < 100
+  expect 275 <= chains <= 325
 }
 
 test "a helper who is wanted twice at once does one thing at a time" (seed: Int) {

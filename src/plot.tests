@@ -1,7 +1,9 @@
 // These run whole evenings on the real plot.
+import random
+import ./air { Air }
 import ./cast { Role }
 import ./evening { Evening, Setup }
-import ./hotel { Place }
+import ./hotel { Draught, Place }
 import ./mercies { every_mercy }
 import ./page
 import ./route
@@ -41,6 +43,52 @@ test "all the smell in the hotel came from the fruit" (seed: Seed) {
   }
 }
 
+test "the air can be worked out again from where the fruit was, and what was done" (seed: Seed) {
+  (setup, night) = simulated(seed)
+  var air = Air.new(), draughts = hotel.usual_draughts()
+  for minute in 1..night.minutes.size - 1 {
+    snapshot = night.minutes[minute]
+    for _ in 0..2 {
+      air.release(snapshot.fruit, setup.ripeness)
+      air.breathe(draughts)
+    }
+
+    expect Place.all.all(place => snapshot.air.at(place) == air.at(place))
+    for entry in night.diary.entries.filter(entry => entry.minute == minute) {
+      :helped(kindness) = entry.what else continue
+      if kindness.mercy.effect is :opens(draught) { draughts.push(draught) }
+      if kindness.mercy.effect is :shuts(duct) { draughts.retain(draught => draught.from != duct) }
+    }
+
+    if snapshot.fruit == :elevator and night.minutes[minute + 1].fruit != :elevator {
+      draughts.append(hotel.doorway(:elevator, setup.route.elevator_stop, 20))
+    }
+  }
+}
+
+fn is_duct(place: Place) -> Bool { place.name.ends_with("_duct") }
+
+// The elevator's doorway isn't among these. It's in the test above.
+fn could_be_built(draught: Draught) -> Bool {
+  Draught { from, to, .. } = draught
+  if from == :street { return false }
+  if to == :street { return from.floor == 0 or from == :fourth_duct }
+  if from == :stairs { return to.name.ends_with("_floor") }
+  if to == :stairs { return from.name.ends_with("_floor") }
+  if is_duct(from) and is_duct(to) { return to.floor == from.floor + 1 }
+  from.floor == to.floor or Set.of([from, to]) == Set.of([Place.kitchen, :boiler_room])
+}
+
+test "no draught skips a floor except by the stairs, whatever a mercy opens" {
+  expect hotel.usual_draughts().all(draught => could_be_built(draught))
+  for mercy in every_mercy(evening.draw_setup(0).plot) {
+    if mercy.effect is :opens(draught) { expect could_be_built(draught) }
+
+    // The saucers take it that any damper is the one over the lobby.
+    if mercy.effect is :shuts(duct) { expect duct == :lobby_duct }
+  }
+}
+
 test "with no smell, the whole plot comes to nothing" (seed: Seed) {
   setup = Setup { ..evening.draw_setup(seed), ripeness: 0 }
   expect evening.run(setup, seeds.stream(seed, :evening)).diary.entries.is_empty()
@@ -63,6 +111,23 @@ test "she smells it four floors away" (seed: Seed) {
   fruit = night.minutes[entry.minute].fruit
   expect entry.what is :smelled and fruit is :porch | :lobby | :lounge
   expect entry.place.floor - fruit.floor == 4
+}
+
+test "she smells it before he reaches the elevator, with her dullest nose and the least ripe fruit" {
+  var setup = Setup { ..evening.draw_setup(0), ripeness: 6000 }
+  setup.cast.wife.nose = 5
+
+  // He spends at least this long on the porch, at the desk and waiting.
+  downstairs =
+    route.Scene.porch.minutes + route.Scene.desk.minutes + route.Scene.elevator_doors.minutes
+
+  // The routes differ in how long he lingers outside, and the doorman may let the smell out.
+  for seed in 0..100 {
+    var rng = random.new(seed)
+    setup.route = route.plan(edit rng)
+    entries = evening.run(setup, rng).diary.entries
+    expect entries.any(entry => entry.who == :wife and entry.minute <= downstairs)
+  }
 }
 
 test "every mercy happens on some evening" {
