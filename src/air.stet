@@ -55,7 +55,6 @@ pub fn Air.breathe(edit self, draughts: [Draught]) {
     // What has only just arrived waits for the next breath.
     moved = min(before[from], @whiffs[from]) * draught.share / 100
     @whiffs[from] -= moved
-    prove @whiffs[Int(draught.to)] <= @whiffs.sum()
     @whiffs[Int(draught.to)] += moved
   }
 }

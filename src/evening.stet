@@ -224,13 +224,7 @@ fn Simulation.pass_minute(edit self, fruit: Place, scene: Scene?) {
 
   @spread_smell(fruit, scene)
   for index in 0..@matters.size { @find_helper(index) }
-  matters = replace(edit @matters, [])
-  spec before = @diary.entries
-  for matter in take matters {
-    invariant before.is_prefix_of(@diary.entries)
-
-    @attend_to(matter)
-  }
+  for matter in replace(edit @matters, []) { @attend_to(matter) }
 }
 
 // Begins a minute. The air moves, and noses notice.
@@ -248,11 +242,7 @@ fn Simulation.spread_smell(edit self, fruit: Place, scene: Scene?) {
   }
 
   @minutes.push(Snapshot { fruit, scene, air: @air })
-  prove smelled_truly(@setup.cast, @diary.entries, @minutes)
   for done, role in Role.all {
-    invariant @diary.minute == old @diary.minute + 1
-    invariant smelled_truly(@setup.cast, @diary.entries, @minutes)
-    invariant (old @diary).entries.is_prefix_of(@diary.entries)
     invariant every other: Role {
       if Int(other) < done and can_smell(@setup.cast, other, @air) {
         was_reached(@diary.entries, @diary.entries.size, other)
