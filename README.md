@@ -19,31 +19,50 @@ wrong option.
 
 ## What's proved
 These are about the simulation's record, and what's picked from it. Putting that into words is only tested.
-- Nobody objects or helps before the smell or a whisper has reached them, and nobody whispers before
-  they know. Whoever doesn't know yet smells it exactly when the air is strong enough for their nose.
-  That it's their own nose, in the place where they stand, is only tested.
-- Moving air neither makes nor loses any smell, and a place only gains some by a draught from one that
-  already had it.
-- Each saucer answers a kindness that its receiver did, and that left her a clue. Everyone who left a
-  clue gets exactly one. A half that's passed on goes to someone who cleared up after the giver.
+- Nobody objects or helps before the smell or a whisper has reached them. Each person finds out at most
+  once, at their post. Only staff who know whisper, and only to staff who don't.
+- Whoever smells it had enough there for their own nose in that minute, and nobody who had enough goes on
+  not knowing. That each role's nose is looked up from the right person is only tested.
+- The hotel holds just as much smell as the fruit has given off. When the air moves, a place only gains
+  some by a draught from one that already had it. That the fruit gives it off where it is, that the air
+  moves at all, and that the draughts are ones a building could have, are only tested.
+- Whatever the plot, the simulation ends without a panic. The fruit goes from the street to her room by
+  neighboring places, and is there within three hours. That he plays every scene of his route is only tested.
+- Each saucer is for the last kindness of its receiver's that she could guess, and everyone she could
+  guess gets exactly one. She can guess a kindness if it has a clue, and the clue's source got to her:
+  his account of a deed before he arrived, or a duct that was still open. Anything else that she's said to
+  hear, see or feel in her room is taken on trust. That a guess's words fit its source is only tested.
+- A half goes from someone with a saucer to someone without, who cleared up after them, and nobody gives or
+  gets two. Such a helper goes without only if the other has shared with someone else.
 - No piece is lost, and at least two are kept back.
+- The chapters leave no gap between his first minute and his arrival. The accounts that are picked for
+  some minutes are just those of the deeds done in them. His paragraph has all that it's given, and ends
+  with a boast. That each chapter passes him its own accounts is only tested.
 - The duct that's picked for a chapter's report is higher than the last one picked, and is never below
   anyone who has smelled it by that minute. The fourth-floor duct is picked for the first report that's
   made once she has smelled it, and for no other. That each chapter asks about its own last minute, and
   prints the duct that was picked, is only tested.
-- The simulation ends, and unless it panics, it ends with the fruit in her room.
+
+The compiler also checks that writing a story uses no clock, file or chance other than its seed.
 
 ## What's only tested
-- No evening panics, every trouble is answered, and she smells it while he's four floors below.
+- Drawing an evening and writing it up don't panic. Every trouble is answered, and she smells it while
+  he's four floors below.
 - With a fruit that has no smell, nobody does anything.
-- The story tells every kindness once, in order, after introducing its doer. Her notes are for deeds
-  that it has told. The two voices alternate.
+- The story tells every kindness once, in order, at its time, after introducing its doer. The two voices
+  alternate.
+- The page agrees with the diary on how each person found out: by nose or by whisper, when, and from whom.
+- Her notes are for deeds that the story has told, and a guess from his account is printed only if the
+  account is. The halves on the page are those that were picked.
+- He never finds out, as far as a test can tell. Nobody names the fruit in his hearing, his paragraphs hold
+  none of the truth, and each sentence of his with a word of knowing, smelling or kindness is on a list
+  in src/story/husband.tests. A line that gave it away in other words would pass.
 - On the page, the smell's climb only rises, is never put below someone who has smelled it, and reaches
   the fourth floor in the first chapter by whose end she knows.
 - A seed repeats its story, seeds differ, and every mercy turns up on some evening.
 - Whatever fails while saving, the file holds the old story or all of the new one.
 
-That the lines make sense together, and that he never catches on, was checked by reading.
+That the lines make sense together, and that the sentences on that list are innocent, was checked by reading.
 
 ## Where things are
 - src/hotel.stet and src/air.stet are the building and the smell.
