@@ -115,14 +115,22 @@ test "she has known since the minute that she smelled it, and he's put where he 
   expect story.contains("had known since {time_of(story, smelled.minute)}, when he was in {place},")
 }
 
-test "those who said nothing are just those who smelled it and took no part" (seed: Seed) {
+fn check_who_said_nothing(seed: Seed) {
   (story, setup, night) = told(seed)
   names = (story.cut_text("The smell had also reached").1 else "").cut_text("who said nothing").0
   for role in Role.all {
     has_smelled = night.diary.entries.any(entry => entry.who == role and entry.what is :smelled)
-    expect names.contains(" {setup.cast.person(role).name}")
+    expect names.replace(",", "").contains(" {setup.cast.person(role).name} ")
       == (role != :wife and has_smelled and not takes_part(night, role))
   }
+}
+
+test "those who said nothing are just those who smelled it and took no part" (seed: Seed) {
+  check_who_said_nothing(seed)
+}
+
+test "Beatriz, who said nothing, isn't taken for little Bea, who helped" {
+  check_who_said_nothing(5838383068910934968)
 }
 
 test "each half is printed under its giver's saucer, and no other saucer is shared" (seed: Seed) {
