@@ -150,3 +150,24 @@ test "each half is printed under its giver's saucer, and no other saucer is shar
     expect others == halves.filter(half => half.from == giver).map(half => half.to)
   }
 }
+
+test "an engineer who has only had a whisper doesn't find the smell dreadful" {
+  story = told(64).0
+  expect story.contains("It was a whisper that reached Signe, the engineer.")
+  expect not story.contains("Signe had never smelled anything so dreadful")
+}
+
+test "a maid who has caught the smell may find it dreadful" {
+  story = told(44380).0
+  expect story.contains("Celeste, the maid, had caught the smell")
+  expect story.contains("She had never smelled anything so dreadful")
+}
+
+test "a cook whom the smell hasn't reached doesn't make the soup by nose" {
+  (story, setup, night) = told(17768)
+  [whisper, soup] =
+    night.diary.entries.filter(entry => entry.who == :cook) else panic("two entries")
+  expect whisper.what is :was_told(_, _)
+  expect night.minutes[..soup.minute + 1].all(then => then.air.at(:kitchen) < setup.cast.cook.nose)
+  expect story.contains("Stilton") and not story.contains("breathing in")
+}
