@@ -1,4 +1,5 @@
 // These compare the finished page with the diary.
+import /src/mercies { every_mercy }
 import /src/reading { paragraphs, time_after, told }
 import /src/seeds { Seed }
 
@@ -170,4 +171,50 @@ test "a cook whom the smell hasn't reached doesn't make the soup by nose" {
   expect whisper.what is :was_told(_, _)
   expect night.minutes[..soup.minute + 1].all(then => then.air.at(:kitchen) < setup.cast.cook.nose)
   expect story.contains("Stilton") and not story.contains("breathing in")
+}
+
+const nose_stems = "smel sniff whiff breath inhal nose nostril stink stank stench reek odor scent"
+
+// Each of these has been read, and is true of someone who hasn't smelled the fruit.
+const needs_no_whiff: List<Text> = [
+  "had smelled nothing",
+  "You can't smell anything",
+  "Whatever you smell in the next half hour",
+  "a guard had sniffed it",
+  "a bag that smelled of home",
+  "his samples smell of flour",
+  "hardly breathing",
+  "came out of the office, hesitated between two smells",
+]
+
+fn words_of_smelling(passage: Str) -> List<Text> {
+  var rest = page.flowed(passage)
+  for phrase in needs_no_whiff { rest = rest.replace(phrase, "") }
+  rest.lower_ascii()
+    .words()
+    .filter(word => nose_stems.words().any(stem => word.trim_chars("\"").starts_with(stem)))
+    .map(word => "{word}")
+}
+
+test "nobody who finds out by a whisper is introduced as if they had smelled it" (seed: Seed) {
+  (_, setup, night) = told(seed)
+  for entry in night.diary.entries.filter(entry => entry.what is :was_told(_, _)) {
+    Introduction { passage, paragraph } = introductions(seed, setup.cast, entry.who)[0]
+    memory = paragraph.cut_text(passage).1 else panic("the passage is in its paragraph")
+    expect words_of_smelling(memory) == []
+  }
+}
+
+test "the doorman and the receptionist always find out by nose" (seed: Seed) {
+  for entry in told(seed).2.diary.entries {
+    if entry.who is :doorman | :receptionist { expect entry.what is not :was_told(_, _) }
+  }
+}
+
+test "no deed needs a nose, if its doer may have had only a whisper" {
+  for mercy in every_mercy(evening.draw_setup(0).plot) {
+    if mercy.helper.is_staff and mercy.helper is not :doorman | :receptionist {
+      expect words_of_smelling(mercy.deed) == []
+    }
+  }
 }
