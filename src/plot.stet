@@ -4,6 +4,8 @@
 // - A trouble's setup says again what caused it, since that may have been a page ago.
 // - Only a scene's own mercies say where he is. The others may happen after he has arrived.
 // - A clue's source says what its guess rests on: his account, or something that reached her room.
+// - Staff may have had only a whisper, so their deeds need no nose. The doorman and the
+//   receptionist are the exceptions, since they always smell it first.
 // - No account says why anyone did anything, except wrongly.
 import ./cast { Cast }
 import ./plot/complaint

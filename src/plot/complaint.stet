@@ -173,9 +173,9 @@ fn soup_ordered(cast: Cast) -> Trouble {
       Mercy {
         helper: :cook,
         deed: """
-          {cast.cook.name} stood a moment with eyes shut, breathing in, and then reached for onions,
-          custard, almonds and the rind of a Stilton. It was very close. {cast.neighbor.name}
-          finished the bowl and said that it had been better last year.
+          {cast.cook.name} had it described, stood a moment with eyes shut, and then reached for
+          onions, custard, almonds and the rind of a Stilton. It was very close.
+          {cast.neighbor.name} finished the bowl and said that it had been better last year.
           """,
         clue: Clue {
           source: :the_duct,

@@ -6,14 +6,21 @@ import ./deck { Deck }
 // `past` is told before their first kindness, and `echo` is what they do with a saucer.
 pub data Memory { past: Text, echo: Text }
 
-// `by_name` is for when a pronoun could be taken for someone else.
-pub fn recall(edit deck: Deck, role: Role, person: Person, by_name: Bool) -> Memory {
+// `by_name` is for when a pronoun could be taken for someone else. Someone who `was_told` found out
+// by a whisper, and may not have smelled a thing.
+pub fn recall(
+  edit deck: Deck,
+  role: Role,
+  person: Person,
+  by_name: Bool,
+  was_told: Bool,
+) -> Memory {
   who = if by_name { person.name } else { person.he }
   whose = if by_name { "{person.name}'s" } else { person.his }
   match role {
     :receptionist => deck.deal("orchard", of_the_orchard(who))
     :child => deck.deal("childhood", of_being_six(who))
-    else => deck.deal("memory", of_anyone(who, whose, person))
+    else => deck.deal("memory", of_anyone(who, whose, person, was_told))
   }
 }
 
@@ -75,8 +82,14 @@ fn of_being_six(who: Str) -> List<Memory> {
   ]
 }
 
-fn of_anyone(who: Str, whose: Str, person: Person) -> List<Memory> {
+fn of_anyone(who: Str, whose: Str, person: Person, was_told: Bool) -> List<Memory> {
   Person { he, him, his, .. } = person
+  distaste = if was_told {
+    "had always heard that it was a dreadful fruit"
+  } else {
+    "had never smelled anything so dreadful"
+  }
+
   [
     memory(
       """
@@ -185,8 +198,8 @@ fn of_anyone(who: Str, whose: Str, person: Person) -> List<Memory> {
     ),
     memory(
       """
-        {who} had never smelled anything so dreadful, and nobody had ever carried anything through
-        the sleet for {him}. {he} thought about both facts.
+        {who} {distaste}, and nobody had ever carried anything through the sleet for {him}. {he}
+        thought about both facts.
         """,
       "did not like it at all, and ate every bit, because someone had saved it for {him}",
     ),
@@ -210,7 +223,8 @@ fn of_anyone(who: Str, whose: Str, person: Person) -> List<Memory> {
 test "everyone has a memory of their own, which can name them" (seed: Int) {
   person = cast.draw(random.new(seed)).cook
   var cards = Deck.new(random.new(seed))
-  pasts = Role.all.map(role => recall(edit cards, role, person, true).past)
+  pasts =
+    Role.all.map(role => recall(edit cards, role, person, by_name: true, was_told: false).past)
   expect Set.of(pasts).size == pasts.size
   expect pasts.all(past => past.contains(person.name))
 }

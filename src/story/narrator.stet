@@ -123,7 +123,7 @@ fn Narrator.was_told(self, role: Role) -> Bool {
 // Gives someone a memory, unless they have one.
 fn Narrator.remember(edit self, role: Role, by_name: Bool) -> Text {
   if @remembered.has(role) { return "" }
-  memory = memories.recall(edit @deck, role, @cast.person(role), by_name)
+  memory = memories.recall(edit @deck, role, @cast.person(role), by_name, @was_told(role))
   @remembered[role] = memory
   memory.past
 }
