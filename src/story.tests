@@ -111,6 +111,12 @@ test "she doesn't smell onions that were burned after the damper was closed" {
   expect not story.contains("* For {setup.cast.cook.name}, ")
 }
 
+test "he doesn't smell the onions from the elevator or upstairs, as they're put on" {
+  story = told(each(3, 12, 106, 120)).0
+  expect story.contains("a pan of onions")
+  expect not story.contains("the kitchen was burning something")
+}
+
 test "she has known since he was four floors below, which isn't told till he's home" (seed: Seed) {
   (story, setup, _) = told(seed)
   expect position(story, "ROOM {setup.cast.room}")
