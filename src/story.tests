@@ -1,8 +1,10 @@
 import codec
 import sha256
+import ./air { Air }
 import ./cast { Role }
 import ./evening { Evening, Setup }
 import ./hotel { Place }
+import ./mercies { every_mercy }
 import ./reading { his_paragraphs, paragraphs, position, time_after, told }
 
 test "every kindness is told once, in order, after how its doer found out" (seed: Seed) {
@@ -115,6 +117,29 @@ test "he doesn't smell the onions from the elevator or upstairs, as they're put 
   story = told(each(3, 12, 106, 120)).0
   expect story.contains("a pan of onions")
   expect not story.contains("the kitchen was burning something")
+}
+
+fn drifts_in_a_minute(from: Place, to: Place) -> Bool {
+  var air = Air.new()
+  air.release(from, 1_000_000)
+  for _ in 0..2 { air.breathe(hotel.usual_draughts()) }
+  air.at(to) > 0
+}
+
+test "he gives each account that he has, but of a smell only if it could reach him" (seed: Seed) {
+  (_, setup, night) = told(seed)
+  his_words = his_paragraphs(seed).join(" ")
+  mercies = every_mercy(setup.plot)
+  for entry in chapters.entries_between(night, 0, chapters.arrival(night)) {
+    :helped(kindness) = entry.what else continue
+    plotted =
+      mercies.first_where(mercy => mercy.deed == kindness.mercy.deed) else panic("it's there")
+    account = page.flowed(plotted.account else continue)
+    is_smell =
+      [" air.", " air ", "smel", "smok", "burn", "fume"].any(word => account.contains(word))
+    expect his_words.contains(account)
+      == (not is_smell or drifts_in_a_minute(entry.place, night.minutes[entry.minute].fruit))
+  }
 }
 
 test "she has known since he was four floors below, which isn't told till he's home" (seed: Seed) {
