@@ -27,6 +27,7 @@
   guess several of one person's kindnesses, her note is about the last.
 - His account stops when he arrives, so she can't guess a later deed from it, except by way of its cause.
   Nothing comes to her up the duct unless it's done at least two minutes before the damper is closed.
+- He smells the cook's onions only if he's in the lounge or the lobby when they're put on.
 - A helper with a saucer gives half to one without, who cleared up after them. It comes out of the
   helper's piece, and never the couple's.
 - The first chapter that ends at or after the minute when she smells it reports the fourth-floor duct,

@@ -327,7 +327,8 @@ fn Simulation.attend_to(edit self, take matter: Matter) {
   } else if from != to and errand.minutes_walked <= floors_between(from, to) {
     errand.minutes_walked += 1
   } else {
-    kindness = Kindness { setup: matter.trouble.setup, mercy: errand.mercy, cause: matter.cause }
+    mercy = errand.mercy.witnessed_from(@minutes[@diary.minute].fruit)
+    kindness = Kindness { setup: matter.trouble.setup, mercy, cause: matter.cause }
     @finish(kindness, to)
     return
   }

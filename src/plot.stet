@@ -6,6 +6,7 @@
 // - A clue's source says what its guess rests on: his account, or something that reached her room.
 // - Staff may have had only a whisper, so their deeds need no nose. The doorman and the
 //   receptionist are the exceptions, since they always smell it first.
+// - An account of a smell lists the places that it carries to within the minute.
 // - No account says why anyone did anything, except wrongly.
 import ./cast { Cast }
 import ./plot/complaint

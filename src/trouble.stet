@@ -19,10 +19,17 @@ pub data Mercy {
   weight: F64 = 1.0,
   place: Place? = none,  // Where it's done, if that isn't where the trouble is.
   deed: Text,
-  account: Text? = none,  // What he made of it, if he saw or heard it.
+  account: Text? = none,            // What he made of it, if he saw or heard it.
+  carries_to: List<Place>? = none,  // Where he has to be for that, or none if anywhere will do.
   clue: Clue? = none,
   effect: Effect = :nothing,
   leads_to: Trouble? = none,
+}
+
+// The mercy as it goes in the diary if he's in `place`. He has no account of what didn't reach him.
+pub fn Mercy.witnessed_from(self, place: Place) -> Mercy {
+  is_too_far = @carries_to is some(places) and not places.has(place)
+  if is_too_far { Mercy { ..self, account: none } } else { self }
 }
 
 // How she can guess a mercy, and what she writes.

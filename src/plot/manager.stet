@@ -33,6 +33,7 @@ pub fn manager_stirs(cast: Cast) -> Trouble {
         account: """
           I regret to say that the kitchen was burning something. It quite spoiled the air.
           """,
+        carries_to: [:lounge, :lobby],
         clue: Clue {
           source: :the_duct,
           guess: """
