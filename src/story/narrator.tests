@@ -218,3 +218,10 @@ test "no deed needs a nose, if its doer may have had only a whisper" {
     }
   }
 }
+
+test "the doorman doesn't look in at the kitchen while he's hooked to the porch wall" {
+  (story, setup, _) = told(each(142, 184))
+  (before, some(_)) = story.cut_text("his braid was caught") else panic("he gets hooked")
+  expect before.contains("{setup.cast.cook.name}, the cook")
+  expect not before.contains("{setup.cast.doorman.name} put a head around the door")
+}
