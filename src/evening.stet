@@ -275,12 +275,23 @@ fn Simulation.is_free(self, role: Role) -> Bool {
 
 fn floors_between(a: Place, b: Place) -> Int { (a.floor - b.floor).abs() }
 
+spec fn Simulation.is_stuck(self, role: Role) -> Bool {
+  any matter in @matters { matter.trouble.ties_up == role }
+}
+
 // Who would whisper to `role`: whoever caused the trouble, or else the nearest of the staff who
 // knows.
 fn Simulation.messenger(self, role: Role, cause: Size?) -> Role? {
   proved require if cause is some(index) { index < @diary.entries.size }
   claim never panics
   claim (result is not none) == can_be_told(@diary.entries, role)
+
+  // Someone who is tied up carries no message but their own, if anyone else could take it.
+  claim if result is some(by) and @is_stuck(by) {
+    (cause is some(index) and @diary.entries[index].who == by) or every other: Role {
+      if other.is_staff and @diary.knows(other) { @is_stuck(other) }
+    }
+  }
 
   if not role.is_staff { return none }
   culprit = cause.map(index => @diary.entries[index].who)

@@ -192,6 +192,20 @@ test "whoever relents at her door has objected, and been put off, first" (seed: 
   }
 }
 
+test "whoever is tied up whispers only to the one who comes to free them" (seed: Seed) {
+  (_, night) = simulated(seed)
+  entries = night.diary.entries
+  for freed_at, rescue in entries {
+    :helped(kindness) = rescue.what else continue
+    cause = kindness.cause else continue
+    :helped(earlier) = entries[cause].what else continue
+    stuck = earlier.mercy.leads_to?.ties_up else continue
+    for entry in entries[cause..freed_at] {
+      if entry.what is :was_told(by, _) and by == stuck { expect entry.who == rescue.who }
+    }
+  }
+}
+
 test "each seed brings different mercies, and one nearly always makes another necessary" {
   var evenings = Set<List<Int>>(), with_chain = 0
   for seed in 0..100 {
