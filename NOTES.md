@@ -20,6 +20,8 @@
 
 ## Other rules
 - Only staff whisper, and only to staff. Guests and the manager find out by their own noses.
+- Someone who is stuck, like the doorman on his screw, whispers only for help of their own, unless nobody
+  else knows.
 - The manager and the complaining guest object when they smell it. Once they've been put off, and nothing
   is keeping them busy, either may be the one who helps him at her door.
 - A kindness that can cause trouble does so three times in four, and that may go on after he has arrived.

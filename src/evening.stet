@@ -224,7 +224,14 @@ fn Simulation.pass_minute(edit self, fruit: Place, scene: Scene?) {
 
   @spread_smell(fruit, scene)
   for index in 0..@matters.size { @find_helper(index) }
-  for matter in replace(edit @matters, []) { @attend_to(matter) }
+
+  // The others stay on the list while one is attended to, since they say who is tied up.
+  count = @matters.size
+  for done in 0..count {
+    invariant @matters.size >= count - done
+
+    @attend_to(@matters.remove(0))
+  }
 }
 
 // Begins a minute. The air moves, and noses notice.
@@ -270,7 +277,13 @@ fn sniff(edit diary: Diary, setup: Setup, role: Role, air: Air) -> (Trouble, Siz
 }
 
 fn Simulation.is_free(self, role: Role) -> Bool {
-  @matters.all(matter => matter.trouble.ties_up != role and matter.errand?.mercy.helper != role)
+  not @is_tied_up(role) and @matters.all(matter => matter.errand?.mercy.helper != role)
+}
+
+fn Simulation.is_tied_up(self, role: Role) -> Bool {
+  claim result == @is_stuck(role)
+
+  @matters.any(matter => matter.trouble.ties_up == role)
 }
 
 fn floors_between(a: Place, b: Place) -> Int { (a.floor - b.floor).abs() }
@@ -280,7 +293,7 @@ spec fn Simulation.is_stuck(self, role: Role) -> Bool {
 }
 
 // Who would whisper to `role`: whoever caused the trouble, or else the nearest of the staff who
-// knows.
+// knows and isn't tied up.
 fn Simulation.messenger(self, role: Role, cause: Size?) -> Role? {
   proved require if cause is some(index) { index < @diary.entries.size }
   claim never panics
@@ -296,9 +309,18 @@ fn Simulation.messenger(self, role: Role, cause: Size?) -> Role? {
   if not role.is_staff { return none }
   culprit = cause.map(index => @diary.entries[index].who)
   place = @diary.place_of(role)
-  Role.all
-    .filter(other => other.is_staff and @diary.knows(other))
-    .min_by(other => (culprit != other, floors_between(@diary.place_of(other), place)))
+  knowing = Role.all.filter(other => other.is_staff and @diary.knows(other))
+  prove every other: Role {
+    if other.is_staff and @diary.knows(other) { knowing.has(other) }
+  }
+
+  able = knowing.filter(other => culprit == other or not @is_tied_up(other))
+  prove if able.is_empty() {
+    every other in knowing { @is_stuck(other) }
+  }
+
+  candidates = if able.is_empty() { knowing } else { able }
+  candidates.min_by(other => (culprit != other, floors_between(@diary.place_of(other), place)))
 }
 
 fn Simulation.find_helper(edit self, index: Int) {
@@ -323,6 +345,7 @@ fn Simulation.attend_to(edit self, take matter: Matter) {
   proved require is_in_hand(@diary.entries, matter)
   claim never panics
   claim (old @diary).entries.is_prefix_of(@diary.entries)
+  claim @matters.size >= (old @matters).size
 
   edit errand = matter.errand else {
     @matters.push(matter)

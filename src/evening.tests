@@ -81,6 +81,15 @@ test "someone who is tied up helps only once they've been freed" (seed: Int) {
   expect helpers(evening) == [:maid, :porter]
 }
 
+test "someone who is tied up doesn't take the message for a scene, which is seen to first" (
+  seed: Int,
+) {
+  hooked = Trouble { ..simple(:porch, :passenger), ties_up: :doorman }
+  evening = evening_with(seed, [(:desk, simple(:lobby, :engineer))], [(:doorman, hooked)])
+  told = evening.diary.entries.first_where(entry => entry.who == :engineer) else panic("no entry")
+  expect told.what is :was_told(:receptionist, _)
+}
+
 test "a mercy can change where the smell goes" (seed: Int) {
   smell_upstairs = [
     Effect.shuts(:lobby_duct),

@@ -219,9 +219,10 @@ test "no deed needs a nose, if its doer may have had only a whisper" {
   }
 }
 
-test "the doorman doesn't look in at the kitchen while he's hooked to the porch wall" {
-  (story, setup, _) = told(each(142, 184))
+test "the doorman doesn't look in at the kitchen or the lounge while he's hooked to the wall" {
+  (seed, role) = each((142, Role.cook), (184, Role.cook), (1756, Role.pianist))
+  (story, setup, _) = told(Seed(seed))
   (before, some(_)) = story.cut_text("his braid was caught") else panic("he gets hooked")
-  expect before.contains("{setup.cast.cook.name}, the cook")
+  expect before.contains("{setup.cast.person(role).name}, the {role.name}")
   expect not before.contains("{setup.cast.doorman.name} put a head around the door")
 }
