@@ -111,3 +111,9 @@ test "he boasts of every chapter, believes in her surprise, and mistakes the sau
   expect surprise.contains("suspected nothing")
   expect ["feeding a cat", "to cool them", "the spirits"].any(theory => saucers.contains(theory))
 }
+
+test "he doesn't call Celeste the engineer a workman" {
+  (story, setup, _) = told(3)
+  expect setup.cast.engineer.he == "she" and story.contains("Celeste unscrewed the big brass 3")
+  expect not story.contains("workman")
+}
