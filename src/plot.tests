@@ -152,6 +152,22 @@ test "each deed names the person who does it" (seed: Seed) {
   }
 }
 
+const gendered_words = "he him his himself she her herself boy girl lady fellow chap sir madam"
+
+// Each of these has been read, and is about someone other than the helper.
+const about_others: List<Text> = ["He looked very surprised, poor man"]
+
+test "no account or note takes a helper's sex for granted, if either can play the part" {
+  setups = List.filled_by(20, seed => evening.draw_setup(Seed(seed)))
+  for mercy in every_mercy(setups[0].plot) {
+    if Set.of(setups.map(setup => copy setup.cast.person(mercy.helper).he)).size == 1 { continue }
+    var lines = page.flowed("{mercy.account else ""} {mercy.clue?.note else ""}")
+    for phrase in about_others { lines = lines.replace(phrase, "") }
+    words = lines.lower_ascii().words().map(word => "{word.trim_chars(ascii_set(".,;!?"))}")
+    expect words.filter(word => word.ends_with("man") or gendered_words.words().has(word)) == []
+  }
+}
+
 test "a guess's words agree with its source" {
   for mercy in every_mercy(evening.draw_setup(0).plot) {
     clue = mercy.clue else continue
