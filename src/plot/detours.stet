@@ -36,7 +36,7 @@ pub fn wrong_door(cast: Cast) -> Trouble {
           a spot a foot from the old man's face, and polished it there until he saw it.
           """,
         account: """
-          A workman was cleaning a large number 3, which confirmed what I already suspected.
+          A person in overalls was cleaning a large number 3, which confirmed what I already suspected.
           """,
         clue: Clue {
           source: :his_account,

@@ -43,7 +43,7 @@ expect not is_telltale("It was a cardigan.")
 
 // Each of these has been read, and he's none the wiser in it. Read a new one before you add it.
 const innocent = """
-  A workman was cleaning a large number 3, which confirmed what I already suspected.
+  A person in overalls was cleaning a large number 3, which confirmed what I already suspected.
   I also tried my key for some time in the door of 319, which was deliberate too.
   I asked her to guess what I had.
   I could ill spare the time, but one likes to help.
