@@ -226,3 +226,9 @@ test "the doorman doesn't look in at the kitchen or the lounge while he's hooked
   expect before.contains("{setup.cast.person(role).name}, the {role.name}")
   expect not before.contains("{setup.cast.doorman.name} put a head around the door")
 }
+
+test "a half that's brought to someone isn't then found in the corridor" {
+  story = told(22).0
+  expect story.contains("took half to Esi the cook")
+  expect not story.contains("Esi came upon it in the corridor")
+}
