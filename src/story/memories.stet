@@ -228,3 +228,11 @@ test "everyone has a memory of their own, which can name them" (seed: Int) {
   expect Set.of(pasts).size == pasts.size
   expect pasts.all(past => past.contains(person.name))
 }
+
+test "no echo says where the piece was found, since a half may be brought anywhere" {
+  person = cast.draw(random.new(0)).cook
+  whereabouts = ["came upon", "came across", "corridor", "stairs", "door", "floor", "landing"]
+  for recalled in of_the_orchard("") + of_being_six("") + of_anyone("", "", person, false) {
+    expect not whereabouts.any(words => recalled.echo.contains(words))
+  }
+}
