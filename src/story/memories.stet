@@ -3,7 +3,8 @@ import random
 import /src/cast { Person, Role }
 import ./deck { Deck }
 
-// `past` is told before their first kindness, and `echo` is what they do with a saucer.
+// `past` is told before their first kindness, and `echo` is what they do with their piece. That may
+// be on a saucer outside her door, or be a half that someone brings them.
 pub data Memory { past: Text, echo: Text }
 
 // `by_name` is for when a pronoun could be taken for someone else. Someone who `was_told` found out
@@ -152,7 +153,7 @@ fn of_anyone(who: Str, whose: Str, person: Person, was_told: Bool) -> List<Memor
         As a child {who} had put on a magic show with the rabbit plainly visible throughout, and
         {his} aunt had screamed with amazement.
         """,
-      "came upon it in the corridor, and gave a small scream of amazement",
+      "had been expecting it, and gave a small scream of amazement",
     ),
     memory(
       """
@@ -166,7 +167,7 @@ fn of_anyone(who: Str, whose: Str, person: Person, was_told: Bool) -> List<Memor
         {who} had once walked a goldfish across Vienna in a teapot, for love, and a policeman had
         stopped the traffic without being told anything.
         """,
-      "carried it downstairs in both hands, very level, like a teapot",
+      "carried it off in both hands, very level, like a teapot",
     ),
     memory(
       """
