@@ -32,6 +32,11 @@ pub type Diary { pub readonly entries: List<Entry> = [], pub readonly minute: In
     if entry.what is :objected | :helped(_) { was_reached(@entries, i, entry.who) }
   }
 
+  // A kindness is put down to whoever did it, so nobody is thanked for another's.
+  claim every entry in @entries {
+    if entry.what is :helped(kindness) { entry.who == kindness.mercy.helper }
+  }
+
   // Nobody whispers what they don't know.
   claim every i, entry in @entries {
     if entry.what is :was_told(by, _) { was_reached(@entries, i, by) }
