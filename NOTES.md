@@ -6,6 +6,15 @@
   with a piece for everyone in the cast, and two over.
 - Are the stapler, the other elevator and the drains in every story? They're taken as examples, since
   each seed is to bring different mercies. Each is the likeliest answer to its trouble.
+- How far does a sound carry? Any distance: from the fourth floor they hear a finger drawn down a piano
+  string in the lounge (seed 55), and she may give a saucer for it. A limit would mean fewer saucers.
+- Can he overhear a whisper? It's taken that he can't, even when the doorman telephones about the durian
+  from the porch where they both stand (seed 8). Otherwise the teller would have to wait till he'd gone.
+- Must lines that are drawn apart agree in small things? They needn't. She lets him "get to the last
+  button" of a cardigan that he laid in her lap (seed 1), a hotel guest goes home by tram (seed 0), and the
+  pianist does another kindness between losing the stool and sitting down (seed 1010). Otherwise the lines
+  would have to be paired, and the furniture followed.
+- May a fix change a seed's story? It's taken that it may, so rule 7 holds for one version of the program.
 
 ## Rules that must always hold
 1. Nobody reacts before the smell or a whisper has reached them, and nobody whispers what they don't know.
@@ -20,6 +29,7 @@
 
 ## Other rules
 - Only staff whisper, and only to staff. Guests and the manager find out by their own noses.
+- Someone who found out by a whisper is never said to smell the fruit as they help.
 - Someone who is stuck, like the doorman on his screw, whispers only for help of their own, unless nobody
   else knows.
 - The manager and the complaining guest object when they smell it. Once they've been put off, and nothing

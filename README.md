@@ -21,11 +21,13 @@ wrong option.
 These are about the simulation's record, and what's picked from it. Putting that into words is only tested.
 - Nobody objects or helps before the smell or a whisper has reached them. Each person finds out at most
   once, at their post. Only staff who know whisper, and only to staff who don't.
+- A kindness is put down to the person who did it. Whoever is picked to whisper isn't stuck somewhere, unless
+  it's about their own trouble or nobody else knows.
 - Whoever smells it had enough there for their own nose in that minute, and nobody who had enough goes on
   not knowing. That each role's nose is looked up from the right person is only tested.
-- The hotel holds just as much smell as the fruit has given off. When the air moves, a place only gains
-  some by a draught from one that already had it. That the fruit gives it off where it is, that the air
-  moves at all, and that the draughts are ones a building could have, are only tested.
+- The hotel and the street hold just as much smell as the fruit has given off. When the air moves, a place
+  only gains some by a draught from one that already had it. That the fruit gives it off where it is, that
+  the air moves at all, and that the draughts are ones a building could have, are only tested.
 - Whatever the plot, the simulation ends without a panic. The fruit goes from the street to her room by
   neighboring places, and is there within three hours. That he plays every scene of his route is only tested.
 - Each saucer is for the last kindness of its receiver's that she could guess, and everyone she could
@@ -52,17 +54,21 @@ The compiler also checks that writing a story uses no clock, file or chance othe
 - The story tells every kindness once, in order, at its time, after introducing its doer. The two voices
   alternate.
 - The page agrees with the diary on how each person found out: by nose or by whisper, when, and from whom.
+- Nobody who had only a whisper is given a memory or a deed that needs a nose, and he reports a smell from
+  elsewhere only if the air could bring it to him. Both tests go by a list of words.
 - Her notes are for deeds that the story has told, and a guess from his account is printed only if the
   account is. The halves on the page are those that were picked.
-- He never finds out, as far as a test can tell. Nobody names the fruit in his hearing, his paragraphs hold
-  none of the truth, and each sentence of his with a word of knowing, smelling or kindness is on a list
-  in src/story/husband.tests. A line that gave it away in other words would pass.
+- He never finds out, as far as a test can tell. No deed that he notices names the fruit aloud, though a
+  whisper in the same room may. His paragraphs hold none of the truth, and each sentence of his with a word
+  of knowing, smelling or kindness is on a list in src/story/husband.tests. A line that gave it away in
+  other words would pass.
 - On the page, the smell's climb only rises, is never put below someone who has smelled it, and reaches
   the fourth floor in the first chapter by whose end she knows.
 - A seed repeats its story, seeds differ, and every mercy turns up on some evening.
 - Whatever fails while saving, the file holds the old story or all of the new one.
 
 That the lines make sense together, and that the sentences on that list are innocent, was checked by reading.
+NOTES.md names some small things in which they don't agree.
 
 ## Where things are
 - src/hotel.stet and src/air.stet are the building and the smell.
