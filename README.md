@@ -22,7 +22,7 @@ These are about the simulation's record, and what's picked from it. Putting that
 - Nobody objects or helps before the smell or a whisper has reached them. Each person finds out at most
   once, at their post. Only staff who know whisper, and only to staff who don't.
 - A kindness is put down to the person who did it. Whoever is picked to whisper isn't stuck somewhere, unless
-  it's about their own trouble or nobody else knows.
+  it's about their own trouble or nobody else knows. Keeping track of who is stuck is only tested.
 - Whoever smells it had enough there for their own nose in that minute, and nobody who had enough goes on
   not knowing. That each role's nose is looked up from the right person is only tested.
 - The hotel and the street hold just as much smell as the fruit has given off. When the air moves, a place
