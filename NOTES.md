@@ -1,20 +1,7 @@
 # Notes
 
 ## Open questions about the spec
-- How much is "enough kept back for two"? It's taken to be at least one whole piece each.
-- What if she guesses more helpers than there are pieces to spare? She can't: he always buys a fruit
-  with a piece for everyone in the cast, and two over.
-- Are the stapler, the other elevator and the drains in every story? They're taken as examples, since
-  each seed is to bring different mercies. Each is the likeliest answer to its trouble.
-- How far does a sound carry? Any distance: from the fourth floor they hear a finger drawn down a piano
-  string in the lounge (seed 55), and she may give a saucer for it. A limit would mean fewer saucers.
-- Can he overhear a whisper? It's taken that he can't, even when the doorman telephones about the durian
-  from the porch where they both stand (seed 8). Otherwise the teller would have to wait till he'd gone.
-- Must lines that are drawn apart agree in small things? They needn't. She lets him "get to the last
-  button" of a cardigan that he laid in her lap (seed 1), a hotel guest goes home by tram (seed 0), and the
-  pianist does another kindness between losing the stool and sitting down (seed 1010). Otherwise the lines
-  would have to be paired, and the furniture followed.
-- May a fix change a seed's story? It's taken that it may, so rule 7 holds for one version of the program.
+None.
 
 ## Rules that must always hold
 1. Nobody reacts before the smell or a whisper has reached them, and nobody whispers what they don't know.
@@ -23,11 +10,24 @@
 4. The fruit always arrives, and at least two pieces are kept back for the couple.
 5. She smells it while he's still four floors below.
 6. His account alternates with what really happened, and he never finds out.
-7. The same seed always writes the same story.
+7. The same seed always writes the same story and draws the same picture, in one version of the program.
+   A fix may change them.
 8. The reported climb never goes down or repeats itself.
 9. The story never says that the smell has climbed only so far when someone higher up has already smelled it.
+10. The picture and the story tell the same evening. Every finding-out, kindness, cause, saucer and half is
+    drawn once, with the right person and time, and nothing else is.
+11. Nobody is drawn helping before the smell or a whisper has reached them, and every arrow runs forward in time.
 
 ## Other rules
+- "Enough kept back for two" is at least one whole piece each. He always buys a fruit with a piece for
+  everyone in the cast, and two over, so she can't guess more helpers than there are pieces to spare.
+- The stapler, the other elevator and the drains aren't in every story. Each is the likeliest answer to its
+  trouble.
+- A sound carries any distance, and she may give a saucer for it.
+- He never overhears a whisper, even in the place where he stands.
+- Lines that are drawn apart needn't agree in small things. She lets him "get to the last button" of a
+  cardigan that he laid in her lap (seed 1), a hotel guest goes home by tram (seed 0), and the pianist does
+  another kindness between losing the stool and sitting down (seed 1010).
 - Only staff whisper, and only to staff. Guests and the manager find out by their own noses.
 - Someone who found out by a whisper is never said to smell the fruit as they help.
 - Someone who is stuck, like the doorman on his screw, whispers only for help of their own, unless nobody
@@ -47,4 +47,22 @@
   one. Lower ducts and rooms are reported when an ordinary nose would notice the smell there.
 - A chapter with no new room or duct has no report.
 - `--out` replaces a file that's already there.
-- A story is ASCII text, 72 columns wide. There are no pictures or sound.
+- A story is ASCII text, 72 columns wide. There's no sound.
+
+## Rules of the picture
+- Each chapter but The Saucers has a cutaway, at the first time that begins a paragraph in it.
+- Every place but the street is shaded: none for no smell at all, faint for less than an ordinary nose would
+  notice, plain for enough, and strong for at least ten times that. It's the ordinary nose of the story's
+  reports. People have their own, so she finds out in a room that's only faint.
+- The elevator is shaded as one place, from the bottom of its shaft to the top. Bedrooms that the
+  simulation doesn't have aren't drawn.
+- Everyone who found out has a line, the earliest first. Ties go by the name as printed, so "Mr. Voss" comes
+  before "Mrs. Lim". The chart runs to his arrival, or to the last kindness or finding-out if that's later.
+- Every mercy has a caption of its own, of up to five words.
+- An objection is at the minute when the objector smelled it, and shares that mark and its hover text. An
+  arrow shares the hover text of the kindness that it leads to.
+- At 1,600 pixels wide, no text is under 12 pixels, overlaps other text or leaves the page. The page grows
+  taller on a busy evening. It's clear in gray, and needs no script and no other file.
+- The picture is saved before the story, whole or not at all. If it can't be, no story is printed or saved.
+  If the story then can't be saved, the picture stays.
+- `--picture` and `--out` may not name one file, by any spelling or link, whether or not it exists yet.
