@@ -35,7 +35,7 @@ test "a whisper tells one person" {
 
 test "a helper stays where the kindness was done, and whispers from there" {
   var diary = porter_knows()
-  mercy = Mercy { helper: :porter, deed: "" }
+  mercy = Mercy { helper: :porter, caption: "", deed: "" }
   _ = diary.help(:stairs, Kindness { setup: "", mercy, cause: none })
   diary.whisper(:porter, :cook)
   expect diary.place_of(:porter) == :stairs and diary.place_of(:cook) == :kitchen

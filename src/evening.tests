@@ -5,7 +5,11 @@ import ./route
 import ./trouble { Effect }
 
 fn simple(place: Place, helper: Role, effect: Effect = :nothing, next: Trouble? = none) -> Trouble {
-  Trouble { place, setup: "", mercies: [Mercy { helper, deed: "", effect, leads_to: next }] }
+  Trouble {
+    place,
+    setup: "",
+    mercies: [Mercy { helper, caption: "", deed: "", effect, leads_to: next }],
+  }
 }
 
 fn evening_with(

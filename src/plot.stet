@@ -8,6 +8,7 @@
 //   receptionist are the exceptions, since they always smell it first.
 // - An account of a smell lists the places that it carries to within the minute.
 // - No account says why anyone did anything, except wrongly.
+// - A caption has up to five words, and no other mercy has the same one.
 import ./cast { Cast }
 import ./plot/complaint
 import ./plot/desk

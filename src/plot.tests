@@ -152,6 +152,13 @@ test "each deed names the person who does it" (seed: Seed) {
   }
 }
 
+test "each mercy has a caption of its own, of up to five words" {
+  captions = every_mercy(evening.draw_setup(0).plot).map(mercy => copy mercy.caption)
+  expect captions.filter(caption => not (1 <= caption.words().count() <= 5)) == []
+  expect Set.of(captions).size == captions.size
+  expect captions.has("the stapler")
+}
+
 const gendered_words = "he him his himself she her herself boy girl lady fellow chap sir madam"
 
 // Each of these has been read, and is about someone other than the helper.

@@ -7,7 +7,12 @@ const arrival = 10
 
 fn deed(who: Role, leaves_clue: Bool, cause: Size? = none) -> Entry {
   clue: Clue? = if leaves_clue { Clue { source: :her_room, guess: "", note: "" } } else { none }
-  kindness = Kindness { setup: "", mercy: Mercy { helper: who, deed: "", clue }, cause }
+  kindness = Kindness {
+    setup: "",
+    mercy: Mercy { helper: who, caption: "", deed: "", clue },
+    cause,
+  }
+
   Entry { minute: 1, who, place: :lobby, what: :helped(kindness) }
 }
 
@@ -31,7 +36,14 @@ test "the smallest fruit leaves two pieces when everybody helped" {
 }
 
 fn guessable(who: Role, minute: Int, source: Source, account: Text?, cause: Size? = none) -> Entry {
-  mercy = Mercy { helper: who, deed: "", account, clue: Clue { source, guess: "", note: "" } }
+  mercy = Mercy {
+    helper: who,
+    caption: "",
+    deed: "",
+    account,
+    clue: Clue { source, guess: "", note: "" },
+  }
+
   Entry { minute, who, place: :lobby, what: :helped(Kindness { setup: "", mercy, cause }) }
 }
 
@@ -53,7 +65,7 @@ test "a late deed can be guessed from his account of its cause, if he gave one" 
 }
 
 test "nothing comes up the duct unless it's past the damper before that's closed" {
-  mercy = Mercy { helper: :engineer, deed: "", effect: :shuts(:lobby_duct) }
+  mercy = Mercy { helper: :engineer, caption: "", deed: "", effect: :shuts(:lobby_duct) }
   kindness = Kindness { setup: "", mercy, cause: none }
   damper = Entry { minute: 5, who: :engineer, place: :lobby, what: :helped(kindness) }
   expect thanked([guessable(:cook, 3, :the_duct, none), damper]) == [:cook]

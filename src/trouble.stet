@@ -16,6 +16,7 @@ pub data Trouble {
 
 pub data Mercy {
   helper: Role,
+  caption: Text,  // What the picture calls it.
   weight: F64 = 1.0,
   place: Place? = none,  // Where it's done, if that isn't where the trouble is.
   deed: Text,

@@ -15,6 +15,7 @@ pub fn guest_complains(cast: Cast) -> Trouble {
     mercies: [
       Mercy {
         helper: :maid,
+        caption: "the drains",
         weight: 2.5,
         deed: """
           "It's the drains," said {cast.maid.name}. {guest.name} said that it was sweetish, for
@@ -33,6 +34,7 @@ pub fn guest_complains(cast: Cast) -> Trouble {
       },
       Mercy {
         helper: :maid,
+        caption: "the secret soup",
         deed: """
           {cast.maid.name} lowered her voice and said that it was the soup. It was not on the menu.
           It was made once a year, for a very few guests, who understood such things.
@@ -49,6 +51,7 @@ pub fn guest_complains(cast: Cast) -> Trouble {
       },
       Mercy {
         helper: :receptionist,
+        caption: "the prize suite",
         place: :lobby,
         deed: """
           {cast.receptionist.name} rang the corridor telephone and congratulated {guest.him} on
@@ -74,6 +77,7 @@ fn drains_reported(cast: Cast) -> Trouble {
     mercies: [
       Mercy {
         helper: :engineer,
+        caption: "the flawless pipe",
         weight: 2.0,
         deed: """
           {engineer.name} took up a floorboard, looked at a flawless pipe, and said, "That's my
@@ -90,6 +94,7 @@ fn drains_reported(cast: Cast) -> Trouble {
       },
       Mercy {
         helper: :engineer,
+        caption: "the damper",
         deed: """
           {engineer.name} agreed, with difficulty, that the drains were a disgrace. Then
           {engineer.he} reached into the ceiling and closed the damper on the main duct, and told
@@ -119,6 +124,7 @@ fn water_off(cast: Cast) -> Trouble {
     mercies: [
       Mercy {
         helper: :porter,
+        caption: "the hot water",
         deed: """
           {cast.porter.name} carried up six cans of hot water by the back stairs. Five were for the
           soprano. The sixth he left outside {cast.room}, with a slice of lime, since certain foods
@@ -132,6 +138,7 @@ fn water_off(cast: Cast) -> Trouble {
       },
       Mercy {
         helper: :cook,
+        caption: "the soda siphons",
         deed: """
           {cast.cook.name} took up a case of soda siphons and rinsed the soprano personally, with
           eyes averted. She has since told a magazine that she uses nothing else.
@@ -151,6 +158,7 @@ fn stuffy_lobby(cast: Cast) -> Trouble {
     mercies: [
       Mercy {
         helper: :doorman,
+        caption: "the moth",
         deed: """
           {cast.doorman.name} went round the lobby with the long pole and opened every skylight. To
           those who asked, he said that there was a moth, and that it had been here long enough.
@@ -172,6 +180,7 @@ fn soup_ordered(cast: Cast) -> Trouble {
     mercies: [
       Mercy {
         helper: :cook,
+        caption: "the real soup",
         deed: """
           {cast.cook.name} had it described, stood a moment with eyes shut, and then reached for
           onions, custard, almonds and the rind of a Stilton. It was very close.
@@ -201,6 +210,7 @@ fn suite_unmade(cast: Cast) -> Trouble {
     mercies: [
       Mercy {
         helper: :maid,
+        caption: "ninety chairs",
         deed: """
           {cast.maid.name} moved ninety chairs onto the fire escape, made the bed, and was putting a
           chocolate on the pillow as the handle turned. Her shift had ended at six.
@@ -213,6 +223,7 @@ fn suite_unmade(cast: Cast) -> Trouble {
       },
       Mercy {
         helper: :porter,
+        caption: "the long way round",
         place: :second_floor,
         deed: """
           {cast.porter.name} collected the prizewinner and the luggage and set off for the suite by

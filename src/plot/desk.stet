@@ -13,6 +13,7 @@ pub fn key_needed(cast: Cast) -> Trouble {
     mercies: [
       Mercy {
         helper: :receptionist,
+        caption: "the stapler",
         weight: 2.0,
         deed: """
           {receptionist.name} became absorbed in her stapler. She opened it, looked down its whole
@@ -32,6 +33,7 @@ pub fn key_needed(cast: Cast) -> Trouble {
       },
       Mercy {
         helper: :receptionist,
+        caption: "the dial tone",
         deed: """
           {receptionist.name} snatched up the telephone, which had not rung, turned to face the
           wall, and held out the key behind her. "For how many, sir?" she asked the dial tone.
@@ -50,6 +52,7 @@ pub fn key_needed(cast: Cast) -> Trouble {
       },
       Mercy {
         helper: :receptionist,
+        caption: "the lilies",
         deed: """
           {receptionist.name} fetched the great vase of lilies from the middle of the lobby, set it
           down between her face and the cardigan, and conducted the rest of the business through the
@@ -80,6 +83,7 @@ fn stapled_bills(cast: Cast) -> Trouble {
     mercies: [
       Mercy {
         helper: :porter,
+        caption: "the thumbnail",
         deed: """
           {cast.porter.name} took the object behind the luggage rack and drew the staples one by one
           with his thumbnail. There were sixty-three. He gave them back to her in an envelope.
@@ -87,6 +91,7 @@ fn stapled_bills(cast: Cast) -> Trouble {
       },
       Mercy {
         helper: :cook,
+        caption: "the oyster knife",
         deed: """
           {cast.cook.name} came out with an oyster knife and had it open in a minute. The holes,
           {cast.cook.he} said, could be a new kind of stationery.
@@ -106,6 +111,7 @@ fn phantom_booking(cast: Cast) -> Trouble {
     mercies: [
       Mercy {
         helper: :doorman,
+        caption: "the taxi drivers",
         deed: """
           {cast.doorman.name} went down the taxi rank, knocking on windows, and came back with
           eleven drivers and a man who had been waiting for a bus. They had the set menu. By the
@@ -122,6 +128,7 @@ fn phantom_booking(cast: Cast) -> Trouble {
       },
       Mercy {
         helper: :pianist,
+        caption: "twelve relations",
         deed: """
           {cast.pianist.name} said that the twelve were {cast.pianist.his} relations, who had let
           {cast.pianist.him} down again, and sat at the head of the table looking so wounded that
@@ -142,6 +149,7 @@ fn bare_table(cast: Cast) -> Trouble {
     mercies: [
       Mercy {
         helper: :child,
+        caption: "the coloring book",
         deed: """
           {cast.child.name} spread her coloring book over the mark and began on a picture of
           something green with a great many points. Asked what it was, she said a horse.
@@ -149,6 +157,7 @@ fn bare_table(cast: Cast) -> Trouble {
       },
       Mercy {
         helper: :doorman,
+        caption: "the top hat",
         deed: """
           {cast.doorman.name} strolled in and laid his top hat over the mark, where it fitted
           exactly. He worked the rest of the night bareheaded, in the sleet.

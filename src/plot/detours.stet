@@ -13,6 +13,7 @@ pub fn wrong_door(cast: Cast) -> Trouble {
     mercies: [
       Mercy {
         helper: :maid,
+        caption: "the trolley",
         deed: """
           It would have shamed him to be told, so {cast.maid.name} told her trolley. "Well,
           trolley," she said, "that's the THIRD floor done. And the FOURTH is just up those stairs."
@@ -31,6 +32,7 @@ pub fn wrong_door(cast: Cast) -> Trouble {
       },
       Mercy {
         helper: :engineer,
+        caption: "the brass 3",
         deed: """
           {cast.engineer.name} unscrewed the big brass 3 from the wall by the stairs, carried it to
           a spot a foot from the old man's face, and polished it there until he saw it.
@@ -58,6 +60,7 @@ pub fn out_of_breath(cast: Cast) -> Trouble {
     mercies: [
       Mercy {
         helper: :porter,
+        caption: "the piano stool",
         deed: """
           To offer to carry it would have been to notice it. {cast.porter.name} came up with the
           first seat he had been able to lay hands on, set it down behind the old man's knees, said,
@@ -78,6 +81,7 @@ pub fn out_of_breath(cast: Cast) -> Trouble {
       },
       Mercy {
         helper: :maid,
+        caption: "the towels",
         deed: """
           {cast.maid.name} dropped a bale of clean towels on the landing, just the height of a
           chair, and asked whether he would be so good as to hold it down for her while she counted
@@ -96,6 +100,7 @@ pub fn out_of_breath(cast: Cast) -> Trouble {
       },
       Mercy {
         helper: :engineer,
+        caption: "the stair light",
         deed: """
           The stair light is on a timer, set for younger people. {cast.engineer.name} stood one
           flight down with a thumb on the button, hardly breathing, for as long as it took.
@@ -127,6 +132,7 @@ fn no_stool(cast: Cast) -> Trouble {
     mercies: [
       Mercy {
         helper: :pianist,
+        caption: "sitting on nothing",
         deed: """
           {pianist.name} sat down on nothing, and stayed there, and played the whole of a nocturne
           on the strength of {pianist.his} thighs. It was thought to be unusually full of feeling.
@@ -153,6 +159,7 @@ fn towels_tainted(cast: Cast) -> Trouble {
     mercies: [
       Mercy {
         helper: :cook,
+        caption: "the lemons",
         deed: """
           {cast.cook.name} boiled them in the stockpots with a crate of lemons and dried them in the
           bread oven. Guests still write to ask where the hotel gets its towels.

@@ -13,6 +13,7 @@ pub fn shut_in(cast: Cast) -> Trouble {
     mercies: [
       Mercy {
         helper: :passenger,
+        caption: "the cheese",
         deed: """
           {guest.name} saw the old man's ears going red, and patted {guest.his} own briefcase. "I do
           beg your pardon," {guest.he} said. "It's my cheese." The briefcase held a toothbrush.
@@ -30,6 +31,7 @@ pub fn shut_in(cast: Cast) -> Trouble {
       },
       Mercy {
         helper: :passenger,
+        caption: "the certificate",
         deed: """
           {guest.name} turned to the framed certificate of inspection and read it, breathing through
           {guest.his} mouth, with tears running down {guest.his} face. On reaching the end
@@ -48,6 +50,7 @@ pub fn shut_in(cast: Cast) -> Trouble {
       },
       Mercy {
         helper: :passenger,
+        caption: "the elbows",
         deed: """
           At the first floor the doors opened on a honeymoon couple. {guest.name} spread out
           {guest.his} elbows, filled the doorway, and said, "Full, I'm afraid." It was two-thirds
@@ -66,6 +69,7 @@ pub fn shut_in(cast: Cast) -> Trouble {
       },
       Mercy {
         helper: :passenger,
+        caption: "no sense of smell",
         deed: """
           {guest.name} was about to speak, and then saw that the buttons had been done up. "I have
           had no sense of smell since I was nine," {guest.he} remarked, to the doors. "A swing hit
@@ -95,6 +99,7 @@ fn cheese_declared(cast: Cast) -> Trouble {
     mercies: [
       Mercy {
         helper: :cook,
+        caption: "the empty dish",
         deed: """
           {cast.cook.name} cleared a shelf in the cold room, put an empty dish on it, and wrote a
           receipt for One Cheese, Severe. The kitchen boy was told on no account to lift the lid.
@@ -102,6 +107,7 @@ fn cheese_declared(cast: Cast) -> Trouble {
       },
       Mercy {
         helper: :porter,
+        caption: "the hatbox",
         deed: """
           {cast.porter.name} fetched an empty hatbox from {cast.passenger.name}'s room and bore it
           down through the hotel at arm's length, with his face turned aside. Several people
@@ -122,6 +128,7 @@ fn certificate_expired(cast: Cast) -> Trouble {
     mercies: [
       Mercy {
         helper: :engineer,
+        caption: "the inspection",
         deed: """
           {cast.engineer.name} replied that the elevator would be inspected the moment the old
           gentleman had quite finished with it, and that the inspection would consist of leaving the
@@ -142,6 +149,7 @@ fn couple_stranded(cast: Cast) -> Trouble {
     mercies: [
       Mercy {
         helper: :maid,
+        caption: "the laundry hoist",
         deed: """
           {cast.maid.name} offered them the laundry hoist, which is strictly forbidden and takes two
           only if they are very close together. They went up and down in it three times.
@@ -149,6 +157,7 @@ fn couple_stranded(cast: Cast) -> Trouble {
       },
       Mercy {
         helper: :pianist,
+        caption: "the waltz",
         place: :lounge,
         deed: """
           {cast.pianist.name}, who had played at their wedding, opened the lounge door wide and

@@ -15,6 +15,7 @@ pub fn no_hand_free(cast: Cast) -> Trouble {
     mercies: [
       Mercy {
         helper: :manager,
+        caption: "holding the cardigan",
         weight: 3.0,
         deed: """
           {manager.name} had been put off as long as a manager can be, and had followed the smell up
@@ -37,6 +38,7 @@ pub fn no_hand_free(cast: Cast) -> Trouble {
       },
       Mercy {
         helper: :neighbor,
+        caption: "the stiff lock",
         weight: 2.0,
         deed: """
           It was {guest.name}, who had believed none of it, and had tracked the thing down at last,
@@ -56,6 +58,7 @@ pub fn no_hand_free(cast: Cast) -> Trouble {
       },
       Mercy {
         helper: :maid,
+        caption: "the passkey",
         deed: """
           {cast.maid.name} unlocked {cast.room} with her passkey, said, "Oh, silly me, I've done
           this one," and walked off down the corridor studying a pillowcase, leaving the door an
@@ -70,6 +73,7 @@ pub fn no_hand_free(cast: Cast) -> Trouble {
       },
       Mercy {
         helper: :porter,
+        caption: "the shoelace",
         weight: 0.5,
         deed: """
           {cast.porter.name} parked an empty room-service table against the old man's hip and knelt

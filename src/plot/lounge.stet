@@ -13,6 +13,7 @@ pub fn cardigan_slips(cast: Cast) -> Trouble {
     mercies: [
       Mercy {
         helper: :child,
+        caption: "the confession",
         deed: """
           "What on earth is that smell?" said {child.name}'s mother. {child.name} looked at the
           old man, and at his thin shirt. Then she stood up on her chair. "It was me," she said, and
@@ -31,6 +32,7 @@ pub fn cardigan_slips(cast: Cast) -> Trouble {
       },
       Mercy {
         helper: :child,
+        caption: "the hedgehog",
         deed: """
           {child.name} crossed the carpet on her knees, picked up the sleeve, and tucked it in all
           round. "His hedgehog's asleep," she told the room, so fiercely that the teacups went on.
@@ -47,6 +49,7 @@ pub fn cardigan_slips(cast: Cast) -> Trouble {
       },
       Mercy {
         helper: :pianist,
+        caption: "Happy Birthday",
         deed: """
           {cast.pianist.name} crashed into "Happy Birthday," aiming it with {cast.pianist.his} chin
           at a man alone in the far corner. Every head turned that way. The old man woke, and
@@ -78,6 +81,7 @@ fn no_pudding(cast: Cast) -> Trouble {
     mercies: [
       Mercy {
         helper: :cook,
+        caption: "the tea towel",
         deed: """
           {cast.cook.name} walked past the chair with something wrapped in a tea towel, and walked
           on without it. It was the second thing smuggled through the lounge that evening, and it
@@ -86,6 +90,7 @@ fn no_pudding(cast: Cast) -> Trouble {
       },
       Mercy {
         helper: :porter,
+        caption: "the trifle",
         deed: """
           {cast.porter.name} informed her mother that a piece of luggage had come for the young
           lady, and that he was obliged to deliver it. It was a trifle. He had tied a label to the
@@ -107,6 +112,7 @@ fn birthday_man(cast: Cast) -> Trouble {
     mercies: [
       Mercy {
         helper: :cook,
+        caption: "the pancakes",
         deed: """
           {cast.cook.name} stacked up tomorrow's pancakes, iced them, and carried them in under a
           candle from the power-cut drawer. The man has come back on that date every year.
@@ -114,6 +120,7 @@ fn birthday_man(cast: Cast) -> Trouble {
       },
       Mercy {
         helper: :receptionist,
+        caption: "the birthday card",
         deed: """
           {cast.receptionist.name} corrected his date of birth in the register, and brought him a
           card signed by the whole staff in her handwriting. He said he hadn't thought anyone would

@@ -15,6 +15,7 @@ pub fn manager_stirs(cast: Cast) -> Trouble {
     mercies: [
       Mercy {
         helper: :receptionist,
+        caption: "papers to sign",
         deed: """
           {cast.receptionist.name} met {manager.him} in the doorway with everything that had been in
           her bottom drawer, and said that it all had to be signed tonight. She turned the pages
@@ -24,6 +25,7 @@ pub fn manager_stirs(cast: Cast) -> Trouble {
       },
       Mercy {
         helper: :cook,
+        caption: "the onions",
         place: :kitchen,
         deed: """
           {cast.cook.name}, who had not burned anything in twenty-two years, put a pan of onions on
@@ -45,6 +47,7 @@ pub fn manager_stirs(cast: Cast) -> Trouble {
       },
       Mercy {
         helper: :doorman,
+        caption: "the cat",
         deed: """
           {cast.doorman.name} knocked, and regretted to report a cat. It had got in under the
           building, he said, and he believed it had been unwell. He offered to show {manager.name}
@@ -54,6 +57,7 @@ pub fn manager_stirs(cast: Cast) -> Trouble {
       },
       Mercy {
         helper: :pianist,
+        caption: "the tango",
         place: :lounge,
         deed: """
           There is a tango that {manager.name} has asked never to hear again, for reasons connected
@@ -84,6 +88,7 @@ fn signed_unread(cast: Cast) -> Trouble {
     mercies: [
       Mercy {
         helper: :doorman,
+        caption: "the mail van",
         deed: """
           {cast.doorman.name} stopped the mail van with one raised glove, went through the sack, and
           ate nothing, whatever has been said since. The letter was simply never seen again.
@@ -91,6 +96,7 @@ fn signed_unread(cast: Cast) -> Trouble {
       },
       Mercy {
         helper: :engineer,
+        caption: "the chewing gum",
         deed: """
           {cast.engineer.name} fished it out of the mailbox with a drain rod and some chewing gum,
           and put it in the boiler. {cast.engineer.he} had one of {cast.engineer.his} own somewhere,
@@ -112,6 +118,7 @@ fn smoke_alarm(cast: Cast) -> Trouble {
     mercies: [
       Mercy {
         helper: :engineer,
+        caption: "the fire drill",
         deed: """
           {cast.engineer.name} had the wire off in forty seconds, and announced over the
           loudspeakers that this had been a test, and that everyone had passed.
@@ -127,6 +134,7 @@ fn smoke_alarm(cast: Cast) -> Trouble {
       },
       Mercy {
         helper: :doorman,
+        caption: "the braided coat",
         deed: """
           {cast.doorman.name} got up on the pastry table, took off his great braided coat, and
           fanned the smoke out of the back door with it like a man fighting a bull.
@@ -148,6 +156,7 @@ fn cat_wanted(cast: Cast) -> Trouble {
     mercies: [
       Mercy {
         helper: :child,
+        caption: "Mr. Biscuit",
         deed: """
           {cast.child.name} had. It was orange, it had one ear, its name was Mr. Biscuit, and it had
           had a very sad life, which she told from the beginning.
@@ -155,6 +164,7 @@ fn cat_wanted(cast: Cast) -> Trouble {
       },
       Mercy {
         helper: :pianist,
+        caption: "the piano string",
         deed: """
           {cast.pianist.name} reached inside the piano and drew a wet finger slowly down a string.
           {cast.manager.name} froze, said, "There," and went off on tiptoe toward the cloakroom.

@@ -14,6 +14,7 @@ pub fn parcel_at_the_door(cast: Cast) -> Trouble {
     mercies: [
       Mercy {
         helper: :doorman,
+        caption: "hiding the notice",
         deed: """
           {doorman.name} took one step to the left and stood with his back pressed to the plate, so
           that the old man should not have to walk past it. He opened the door from there, at full
@@ -32,6 +33,7 @@ pub fn parcel_at_the_door(cast: Cast) -> Trouble {
       },
       Mercy {
         helper: :doorman,
+        caption: "both doors",
         deed: """
           {doorman.name} threw open both leaves of the door, which is done for royalty and pianos,
           and wedged them there. "Very close tonight, sir," he said, with ice forming on his
@@ -52,6 +54,7 @@ pub fn parcel_at_the_door(cast: Cast) -> Trouble {
       },
       Mercy {
         helper: :doorman,
+        caption: "the little one",
         deed: """
           {doorman.name} looked at the bundle for as long as it takes to decide something. Then he
           held his umbrella over it. "Mind the step with the little one, sir," he said. "Hasn't he
@@ -83,6 +86,7 @@ fn doorman_hooked(cast: Cast) -> Trouble {
     mercies: [
       Mercy {
         helper: :engineer,
+        caption: "the screwdriver",
         deed: """
           {cast.engineer.name} came up with a screwdriver, considered which of the two to detach
           from the wall, and took down the plate. It went away to be polished. It is still away.
@@ -90,6 +94,7 @@ fn doorman_hooked(cast: Cast) -> Trouble {
       },
       Mercy {
         helper: :maid,
+        caption: "the nail scissors",
         deed: """
           {cast.maid.name} cut him loose with her nail scissors and sewed the braid back on while he
           stood at attention. Neither mentioned what he had been standing in front of.
@@ -109,6 +114,7 @@ fn cold_lounge(cast: Cast) -> Trouble {
     mercies: [
       Mercy {
         helper: :engineer,
+        caption: "the boiler",
         place: :boiler_room,
         deed: """
           {cast.engineer.name} took the boiler up to a mark that {cast.engineer.he} had only ever
@@ -123,6 +129,7 @@ fn cold_lounge(cast: Cast) -> Trouble {
       },
       Mercy {
         helper: :pianist,
+        caption: "the polka",
         deed: """
           {cast.pianist.name} abandoned Chopin in the middle of a bar and went into a polka so
           insistent that people got up. The bishop was asked by a widow, and was soon quite warm.
@@ -136,6 +143,7 @@ fn cold_lounge(cast: Cast) -> Trouble {
       },
       Mercy {
         helper: :cook,
+        caption: "the ginger wine",
         deed: """
           {cast.cook.name} sent round hot ginger wine and let it be known that this was the Feast of
           the Open Door, an old custom of the house. It has had to be kept every year since.
@@ -155,6 +163,7 @@ fn cot_ordered(cast: Cast) -> Trouble {
     mercies: [
       Mercy {
         helper: :maid,
+        caption: "the cot",
         deed: """
           {cast.maid.name} met the cot on the third floor, signed for it, and wheeled it into the
           linen room. Under CONDITION OF INFANT she wrote, "Ripe," and then changed it to "Fine."
@@ -162,6 +171,7 @@ fn cot_ordered(cast: Cast) -> Trouble {
       },
       Mercy {
         helper: :porter,
+        caption: "the nurse",
         deed: """
           {cast.porter.name} headed off the nurse and told her that the baby had only just gone
           down, and was a prickly child at the best of times. She said she knew the type.

@@ -13,6 +13,7 @@ pub fn crowd_coming(cast: Cast) -> Trouble {
     mercies: [
       Mercy {
         helper: :porter,
+        caption: "the other elevator",
         weight: 2.0,
         deed: """
           {porter.name} put his foot in the door of the other elevator and held it. "This one's the
@@ -33,6 +34,7 @@ pub fn crowd_coming(cast: Cast) -> Trouble {
       },
       Mercy {
         helper: :porter,
+        caption: "the luggage cart",
         deed: """
           {porter.name}, who had never dropped a bag in his life, chose his spot and overturned the
           whole luggage cart. It made a wall about waist high. He apologized across it to each of
@@ -50,6 +52,7 @@ pub fn crowd_coming(cast: Cast) -> Trouble {
       },
       Mercy {
         helper: :porter,
+        caption: "the red rope",
         deed: """
           {porter.name} drew the red rope across behind the old man and stood in front of it. "I'm
           sorry," he told the {cast.party}. "This car is reserved. I'm not at liberty to say for
@@ -80,6 +83,7 @@ fn crowd_stuck(cast: Cast) -> Trouble {
     mercies: [
       Mercy {
         helper: :engineer,
+        caption: "the crank",
         deed: """
           {cast.engineer.name} wound them down by hand, two hundred turns of the crank, and entered
           it in the book as Damp.
@@ -87,6 +91,7 @@ fn crowd_stuck(cast: Cast) -> Trouble {
       },
       Mercy {
         helper: :pianist,
+        caption: "the sing-along",
         deed: """
           {cast.pianist.name} wheeled the piano up to the shaft and took requests. By the second
           chorus the {cast.party} had sorted themselves into parts, and when the car moved again
@@ -117,6 +122,7 @@ fn case_burst(cast: Cast) -> Trouble {
     mercies: [
       Mercy {
         helper: :child,
+        caption: "the buttons",
         deed: """
           {cast.child.name} lay down on the marble and sorted them all, quicker than any adult could
           have, with her tongue out. She kept back one, of brown leather, in case anybody's cardigan
@@ -125,6 +131,7 @@ fn case_burst(cast: Cast) -> Trouble {
       },
       Mercy {
         helper: :cook,
+        caption: "the five sieves",
         deed: """
           {cast.cook.name} brought out the kitchen's five sieves, coarse to fine, and had them
           graded in three minutes. The salesman has since wondered why his samples smell of flour.
@@ -144,6 +151,7 @@ fn rumor(cast: Cast) -> Trouble {
     mercies: [
       Mercy {
         helper: :doorman,
+        caption: "the Admiral",
         deed: """
           {cast.doorman.name} told them, in confidence, that it was the Admiral, that he had come
           ashore to be left alone, and that what he carried in the cardigan was a mine.
@@ -151,6 +159,7 @@ fn rumor(cast: Cast) -> Trouble {
       },
       Mercy {
         helper: :receptionist,
+        caption: "the autographs",
         deed: """
           {cast.receptionist.name} said that His Excellency never gave autographs in person, and
           went into the back. She came out with eleven, each different.
