@@ -1,13 +1,16 @@
-// durian [--seed N] [-o FILE]
+// durian [--seed N] [-o FILE] [--picture FILE]
 import cli
+import file_details
 import io
+import ./picture
 import ./seeds { Seed }
 import ./story
 
 // Writes the story of an old man sneaking a durian up to his wife.
 data Options {
-  seed: Seed?,     // which evening to tell (a new one if left out)
-  out: cli.File?,  // save the story here, and don't print it
+  seed: Seed?,         // which evening to tell (a new one if left out)
+  out: cli.File?,      // save the story here, and don't print it
+  picture: cli.File?,  // also save the evening here, as an SVG picture
 }
 
 Options is cli.Cli { seed as "-s --seed", out as "-o --out" }
@@ -15,9 +18,32 @@ Options is cli.Cli { seed as "-s --seed", out as "-o --out" }
 // A seed that's drawn for the reader is short enough to remember.
 const fresh_seeds = 1_000_000
 
+// Whether both paths lead to one file, which needn't exist yet.
+fn is_one_file(first: Path, second: Path) -> Bool {
+  // A save follows a link even if nothing is there, and `is_within` doesn't.
+  a = file_details.resolve_link(first)
+  b = file_details.resolve_link(second)
+  io.is_same_file(a, b) or (io.is_within(a, b) and io.is_within(b, a))
+}
+
 fn main() -> u8 {
   options = cli.read<Options>("durian") catch e { return cli.report(e) }
-  text = story.write(options.seed else Seed(Random.below(fresh_seeds)))
+  if options.picture is some(plate) and options.out is some(out) {
+    // A path that can't be followed can't be saved to either, and that's reported in its turn.
+    is_clash = is_one_file(plate.path(), out.path()) catch _ { false }
+    if is_clash {
+      return cli.report(cli.invalid("durian", "--picture and --out name the same file"))
+    }
+  }
+
+  seed = options.seed else Seed(Random.below(fresh_seeds))
+  if options.picture is some(plate) {
+    io.save_or_print(plate.path(), add => add(picture.draw(seed))) catch e {
+      return io.report(1, "durian: {e}")
+    }
+  }
+
+  text = story.write(seed)
   io.save_or_print(options.out?.path(), add => add(text)) catch e {
     return io.report(1, "durian: {e}")
   }

@@ -7,6 +7,8 @@ import ./story/chapters
 import ./story/husband { Husband }
 import ./story/narrator { Narrator }
 
+pub const main_title = "Nobody Noticed the Durian"
+
 table title(scene: Scene) -> Str {
   :porch          => "The Front Door"
   :desk           => "The Desk"
@@ -32,7 +34,7 @@ pub fn write(seed: Seed) -> Text uses nothing {
   var teller = Narrator.new(setup.cast, night, seeds.stream(seed, :narrator))
   var old_man = Husband.new(setup.cast, setup.route.elevator_stop, seeds.stream(seed, :husband))
   var sheet = Page.new()
-  sheet.heading("Nobody Noticed the Durian", "=")
+  sheet.heading(main_title, "=")
   teller.prologue(edit sheet)
 
   journey = chapters.cut(setup.route, night)

@@ -1,0 +1,44 @@
+// Simulates an evening, and draws it as a plate to go with the story.
+import markup
+import ./cast { Cast }
+import ./evening
+import ./picture/ink { Point, Section, Style }
+import ./seeds { Seed }
+import ./story
+
+// Returns an SVG file.
+pub fn draw(seed: Seed) -> Text uses nothing {
+  setup = evening.draw_setup(seed)
+  head = heading(setup.cast, seed)
+  framed(head.drawing, head.bottom + 70).xml()
+}
+
+fn heading(people: Cast, seed: Seed) -> Section {
+  couple = "{people.husband} and {people.wife.name}, of {people.home}"
+  source = "From the night book of the Hotel Perpetua, seed {seed}"
+  drawing = Html.join([
+    ink.figure(:durian, Point { x: ink.middle - 570, y: 140 }),
+    ink.figure(:durian, Point { x: ink.middle + 570, y: 140 }),
+    ink.text(ink.middle, 132, story.main_title, Style { size: 64, color: ink.red }),
+    ink.text(ink.middle, 180, couple, Style { size: 28, slant: :italic }),
+    ink.text(ink.middle, 212, source, Style { size: 17 }),
+  ])
+
+  Section { drawing, bottom: 220 }
+}
+
+fn framed(drawing: Html, height: Int) -> Html {
+  width = ink.page_width
+  """
+    <svg xmlns="http://www.w3.org/2000/svg" width="{width}" height="{height}" viewBox="0 0 {width} {height}" font-family="Georgia, 'Times New Roman', serif">
+    <title>{story.main_title}</title>
+    <defs>
+    {ink.figures}</defs>
+    <rect width="{width}" height="{height}" fill="{ink.paper}"/>
+    <rect x="26" y="26" width="{width - 52}" height="{height - 52}" fill="none" stroke="{ink.black}" stroke-width="3"/>
+    <rect x="35" y="35" width="{width - 70}" height="{height - 70}" fill="none" stroke="{ink.gold}" stroke-width="1.5"/>
+    {drawing}
+    </svg>
+
+    """
+}
