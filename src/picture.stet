@@ -2,15 +2,21 @@
 import markup
 import ./cast { Cast }
 import ./evening
+import ./picture/cutaways
 import ./picture/ink { Point, Section, Style }
 import ./seeds { Seed }
 import ./story
+import ./story/narrator { Narrator }
 
 // Returns an SVG file.
 pub fn draw(seed: Seed) -> Text uses nothing {
   setup = evening.draw_setup(seed)
+  night = evening.run(setup, seeds.stream(seed, :evening))
+  watch = Narrator.new(setup.cast, night, seeds.stream(seed, :narrator)).watch
+
   head = heading(setup.cast, seed)
-  framed(head.drawing, head.bottom + 70).xml()
+  hotel = cutaways.draw(head.bottom, setup, night, watch)
+  framed(Html.join([head.drawing, hotel.drawing]), hotel.bottom + ink.margin).xml()
 }
 
 fn heading(people: Cast, seed: Seed) -> Section {

@@ -1,4 +1,5 @@
 // Simulates an evening, and writes it up.
+import ./cast { Cast }
 import ./evening
 import ./page { Page }
 import ./route { Scene }
@@ -9,7 +10,7 @@ import ./story/narrator { Narrator }
 
 pub const main_title = "Nobody Noticed the Durian"
 
-table title(scene: Scene) -> Str {
+pub table title(scene: Scene) -> Str {
   :porch          => "The Front Door"
   :desk           => "The Desk"
   :armchair       => "The Lounge"
@@ -19,6 +20,8 @@ table title(scene: Scene) -> Str {
   :stairs         => "The Stairs"
   :last_door      => "The Corridor"
 }
+
+pub fn room_title(people: Cast) -> Text { "Room {people.room}" }
 
 // He always gets the first word. What's written next is the truth.
 fn open_chapter(edit sheet: Page, number: Int, name: Str, account: [Text]) {
@@ -45,7 +48,7 @@ pub fn write(seed: Seed) -> Text uses nothing {
     teller.report_spread(edit sheet, chapter.from, chapter.until)
   }
 
-  open_chapter(edit sheet, journey.size + 1, "Room {setup.cast.room}", old_man.tell_of_surprise())
+  open_chapter(edit sheet, journey.size + 1, room_title(setup.cast), old_man.tell_of_surprise())
   teller.tell_of_surprise(edit sheet)
   open_chapter(edit sheet, journey.size + 2, "The Saucers", old_man.tell_of_saucers())
   teller.tell_of_saucers(edit sheet, setup.pieces)

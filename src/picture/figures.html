@@ -7,3 +7,32 @@
   <path d="M-110 0h50c20 0 24-12 36-10s8 16-2 14M110 0h-50c-20 0-24-12-36-10s-8 16 2 14"/>
   <path d="M0-7l7 7-7 7-7-7z" fill="#b08d45"/>
 </g>
+<g id="him" stroke="#33261c" stroke-width=".9" stroke-linejoin="round" stroke-linecap="round">
+  <path d="M-5-1l1-22 3-7h3l1 8 5 1 3 6-3 6h-4l1 8z" fill="#fffdf6" stroke="#fffdf6" stroke-width="5"/>
+  <path d="M-5-12h8l0 10h3v2h-6l-1-8-1 8h-4z" fill="#33261c"/>
+  <path d="M-5-12q-2-11 4-12q5 1 4 12z" fill="#fff"/>
+  <circle cx="1" cy="-27" r="4" fill="#d9a577"/>
+  <path d="M-3-26q-1-5 4-5q-2 2-1 5z" fill="#fff"/>
+  <path d="M3-20l1-4 2 2 2-3 1 3 3-1-1 5z" fill="#a9b552"/>
+  <circle cx="6" cy="-15" r="6" fill="#a3301f"/>
+  <path d="M-2-20l1 7 8 1" fill="none" stroke-width="3.4"/>
+  <path d="M-2-20l1 7 8 1" fill="none" stroke="#fff" stroke-width="1.8"/>
+</g>
+<g id="her" stroke="#33261c" stroke-width=".9" stroke-linejoin="round" stroke-linecap="round">
+  <path d="M-6-1l3-21 0-6h6v6l3 21z" fill="#fffdf6" stroke="#fffdf6" stroke-width="5"/>
+  <path d="M-7 0l4-19q3-3 6 0l4 19z" fill="#35608f"/>
+  <path d="M-4-17q4-6 8 0l-4 6z" fill="#f0cd5e"/>
+  <circle cx="4" cy="-27" r="2.5" fill="#ddd"/>
+  <circle cy="-24" r="4" fill="#d9a577"/>
+  <path d="M-4-25q4-6 8 0v2q-3-3-8-2z" fill="#ddd"/>
+</g>
+<path id="car" d="M-13 0v-38h26v38zM-13-38l13-7 13 7M0-45v-14" fill="#e2b968" stroke="#33261c" stroke-width="1.5"/>
+<path id="door" d="M-6 0v-19q6-6 12 0v19M3-10v2" fill="none"/>
+<path id="bed" d="M-16 0v-12m0 9h32m0 3v-17m0 9h-32m22 0q4-7 9-2" fill="none" stroke-width="1.4"/>
+<path id="piano" d="M-8 0v-10h-3v-3h5v-10h12v23h-2v-10h-10v10z" fill="none" stroke-width="1.2"/>
+<path id="stove" d="M-13 0v-14h26v14M-8-3v-8h16v8zM-9-14v-7h11v7m0-5h7" fill="none" stroke-width="1.2"/>
+<path id="desk" d="M-9 0v-12h18v12M-11-12h22M-3-12q3-7 6 0M-9-7h18" fill="none" stroke-width="1.2"/>
+<path id="boiler" d="M-9 0v-16q9-10 18 0v16M-4-3v-7h8v7zM0-21v-9" fill="none" stroke-width="1.4"/>
+<pattern id="earth" width="7" height="7" patternUnits="userSpaceOnUse">
+  <path d="M0 7l7-7" stroke="#b08d45"/>
+</pattern>

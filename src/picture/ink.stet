@@ -4,6 +4,7 @@ import markup
 
 pub const page_width = 1600
 pub const middle = page_width / 2
+pub const margin = 70
 
 pub const paper = "#fbf4e0"
 pub const black = "#33261c"
@@ -11,6 +12,7 @@ pub const red = "#a3301f"
 pub const gold = "#b08d45"
 
 pub data Point { x: Int, y: Int }
+pub data Rect { left: Int, top: Int, right: Int, bottom: Int }
 
 // A band across the page. The next one starts at `bottom`.
 pub data Section { drawing: Html, bottom: Int }
@@ -34,11 +36,41 @@ pub fn text(x: Int, y: Int, words: Str, style: Style) -> Html {
     """
 }
 
-pub type Figure = durian | flourish
+pub fn rect(box: Rect, fill: Str, outline: Str = black) -> Html {
+  Rect { left, top, right, bottom } = box
+  """
+    <rect x="{left}" y="{top}" width="{right - left}" height="{bottom - top}" fill="{fill}" stroke="{outline}"/>
+    """
+}
+
+pub fn path(steps: Str, fill: Str, outline: Str = black) -> Html {
+  "<path d=\"{steps}\" fill=\"{fill}\" stroke=\"{outline}\"/>"
+}
+
+// Gives some shapes their hover text, which is also what a screen reader says of them.
+pub fn described(words: Str, shapes: [Html]) -> Html {
+  "\n<g role=\"img\"><title>{words}</title>{shapes}</g>\n"
+}
+
+// The heading of a section, with a line of explanation.
+pub fn subheading(top: Int, title: Str, explanation: Str) -> Section {
+  drawing = Html.join([
+    figure(:flourish, Point { x: middle - 290, y: top + 44 }),
+    figure(:flourish, Point { x: middle + 290, y: top + 44 }),
+    text(middle, top + 54, title, Style { size: 32, color: red }),
+    text(middle, top + 82, explanation, Style { size: 17, slant: :italic }),
+  ])
+
+  Section { drawing, bottom: top + 96 }
+}
+
+// Those that stand on a floor are placed by their feet, and the others by their middles.
+pub type Figure = durian | flourish | him | her | car | door | bed | piano | stove | desk | boiler
 
 // What each Figure looks like. This goes in the picture once.
 pub const figures: Html = embed "figures.html"
 
-pub fn figure(name: Figure, at: Point) -> Html {
-  "<use href=\"#{name}\" x=\"{at.x}\" y=\"{at.y}\"/>"
+// `color` is for furniture, which is only an outline.
+pub fn figure(name: Figure, at: Point, color: Str = black) -> Html {
+  "<use href=\"#{name}\" x=\"{at.x}\" y=\"{at.y}\" stroke=\"{color}\"/>"
 }

@@ -47,6 +47,12 @@ pub fn cut(route: Route, night: Evening) -> List<Chapter> {
   chapters
 }
 
+// The first time that begins a paragraph of this chapter, which is that of its first kindness.
+pub fn first_time(night: Evening, chapter: Chapter) -> Int {
+  entries = entries_between(night, chapter.from, chapter.until)
+  entries.first_where(entry => entry.what is :helped(_))?.minute else chapter.from
+}
+
 pub fn entries_between(night: Evening, from: Int, until: Int) -> List<Entry> {
   night.diary.entries.filter(entry => from <= entry.minute < until)
 }

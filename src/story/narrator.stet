@@ -8,6 +8,7 @@ import /src/evening { Evening }
 import /src/hotel { Place }
 import /src/page { Page }
 import /src/saucers { Half, Pieces, Saucer }
+import /src/watch { Watch }
 import ./chapters
 import ./deck { Deck }
 import ./memories { Memory }
@@ -16,7 +17,7 @@ import ./spread { Climb }
 pub type Narrator {
   cast: Cast,
   night: Evening,
-  start: Int,  // In minutes after noon.
+  pub readonly watch: Watch,
   deck: Deck,
   climb: Climb,
   introduced: Set<Role> = Set(),
@@ -25,14 +26,11 @@ pub type Narrator {
 
 pub fn Narrator.new(take cast: Cast, take night: Evening, take rng: Rng) -> Narrator {
   var own = rng
-  start = 6 * 60 + own.below(150)
-  Narrator { cast, night, start, deck: Deck.new(own), climb: Climb.new() }
+  time_of_day = watch.draw(edit own)
+  Narrator { cast, night, watch: time_of_day, deck: Deck.new(own), climb: Climb.new() }
 }
 
-pub fn Narrator.clock(self, minute: Int) -> Text {
-  time = @start + minute
-  "{time / 60}:{(time % 60).zero_pad(2)}"
-}
+pub fn Narrator.clock(self, minute: Int) -> Text { @watch.time(minute) }
 
 pub fn Narrator.prologue(edit self, edit sheet: Page) {
   wife = @cast.wife.name

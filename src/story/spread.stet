@@ -7,7 +7,7 @@ import /src/page
 import ./deck { Deck }
 
 // About what an ordinary nose would notice, in whiffs.
-const noticeable = 1000
+pub const noticeable = 1000
 
 // Her room is left out, since that's kept for the last chapter.
 const rooms: List<Place> = [
