@@ -2,6 +2,7 @@
 import markup
 import ./cast { Cast }
 import ./evening
+import ./picture/chain
 import ./picture/cutaways
 import ./picture/ink { Point, Section, Style }
 import ./seeds { Seed }
@@ -16,7 +17,8 @@ pub fn draw(seed: Seed) -> Text uses nothing {
 
   head = heading(setup.cast, seed)
   hotel = cutaways.draw(head.bottom, setup, night, watch)
-  framed(Html.join([head.drawing, hotel.drawing]), hotel.bottom + ink.margin).xml()
+  chart = chain.draw(hotel.bottom, setup, night, watch)
+  framed(Html.join([head.drawing, hotel.drawing, chart.drawing]), chart.bottom + ink.margin).xml()
 }
 
 fn heading(people: Cast, seed: Seed) -> Section {

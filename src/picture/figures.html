@@ -36,3 +36,16 @@
 <pattern id="earth" width="7" height="7" patternUnits="userSpaceOnUse">
   <path d="M0 7l7-7" stroke="#b08d45"/>
 </pattern>
+<g id="whiff" stroke="#33261c" stroke-width="1.2" stroke-linecap="round">
+  <circle r="13" fill="#d3d982"/>
+  <path d="M-4 5q-2-2.5 0-5t0-5M0 6q-2-3 0-6t0-6M4 5q-2-2.5 0-5t0-5" fill="none"/>
+</g>
+<g id="objection">
+  <polygon points="0,-15 3.1,-9.5 8.8,-12.1 8.1,-5.9 14.3,-4.6 10,0 14.3,4.6 8.1,5.9 8.8,12.1 3.1,9.5 0,15 -3.1,9.5 -8.8,12.1 -8.1,5.9 -14.3,4.6 -10,0 -14.3,-4.6 -8.1,-5.9 -8.8,-12.1 -3.1,-9.5" fill="#33261c"/>
+  <path d="M0-6v7M0 6v.1" stroke="#fbf4e0" stroke-width="3" stroke-linecap="round"/>
+</g>
+<g id="whisper" stroke="#35608f" stroke-linecap="round" stroke-linejoin="round">
+  <path d="M-7-8h14q4 0 4 4v7q0 4-4 4h-8l-6 6v-6q-4 0-4-4v-7q0-4 4-4z" fill="#fffdf6" stroke-width="1.5"/>
+  <path d="M-5 0h.1M0 0h.1M5 0h.1" stroke-width="3"/>
+</g>
+<circle id="teller" r="4.5" fill="#35608f" stroke="none"/>

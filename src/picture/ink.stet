@@ -7,6 +7,7 @@ pub const middle = page_width / 2
 pub const margin = 70
 
 pub const paper = "#fbf4e0"
+pub const tint = "#f5ead0"
 pub const black = "#33261c"
 pub const red = "#a3301f"
 pub const gold = "#b08d45"
@@ -47,6 +48,19 @@ pub fn path(steps: Str, fill: Str, outline: Str = black) -> Html {
   "<path d=\"{steps}\" fill=\"{fill}\" stroke=\"{outline}\"/>"
 }
 
+pub table Pen | color: Str | width: Int | dashes: Str {
+  knowing     | "#8d7a55"  | 2          | "none"
+  grid        | "#dccba2"  | 1          | "none"
+  arrival     | black      | 1          | "8 4"
+  whisper     | "#35608f"  | 3          | "0.1 6"
+}
+
+pub fn line(steps: Str, pen: Pen) -> Html {
+  """
+    <path d="{steps}" fill="none" stroke="{pen.color}" stroke-width="{pen.width}" stroke-dasharray="{pen.dashes}" stroke-linecap="round"/>
+    """
+}
+
 // Gives some shapes their hover text, which is also what a screen reader says of them.
 pub fn described(words: Str, shapes: [Html]) -> Html {
   "\n<g role=\"img\"><title>{words}</title>{shapes}</g>\n"
@@ -65,7 +79,22 @@ pub fn subheading(top: Int, title: Str, explanation: Str) -> Section {
 }
 
 // Those that stand on a floor are placed by their feet, and the others by their middles.
-pub type Figure = durian | flourish | him | her | car | door | bed | piano | stove | desk | boiler
+pub type Figure =
+  | durian
+  | flourish
+  | him
+  | her
+  | car
+  | door
+  | bed
+  | piano
+  | stove
+  | desk
+  | boiler
+  | whiff
+  | objection
+  | whisper
+  | teller
 
 // What each Figure looks like. This goes in the picture once.
 pub const figures: Html = embed "figures.html"
