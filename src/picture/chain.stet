@@ -1,17 +1,17 @@
 // Who found out, and what they did about it, as a chart against the clock.
 import markup
 import /src/cast { Cast, Role }
-import /src/diary { Diary, Entry }
+import /src/diary { Diary, Entry, Kindness }
 import /src/evening { Evening, Setup }
 import /src/story/chapters
 import /src/watch { Watch }
+import ./captions { Caption, Spot }
 import ./curve { Curve }
 import ./ink { Point, Rect, Section, Style }
 
 // The clock runs between these. The names are to its left.
 const left = 326
 const right = 1330
-const row_height = 66
 
 // The entries that start a line, from the top of the chart down.
 fn line_starts(diary: Diary, people: Cast) -> List<Entry> {
@@ -20,7 +20,7 @@ fn line_starts(diary: Diary, people: Cast) -> List<Entry> {
 }
 
 // One person's band of the chart. Their line runs along the middle.
-data Row { start: Entry, top: Int, bottom: Int }
+data Row { start: Entry, top: Int, bottom: Int, spots: List<Spot> = [] }
 
 fn Row.y(self) -> Int { (@top + @bottom) / 2 }
 
@@ -40,22 +40,87 @@ pub fn draw(top: Int, setup: Setup, night: Evening, watch: Watch) -> Section {
   head = ink.subheading(top, "The Chain", "Who knew, and which kindness made which necessary")
   entries = night.diary.entries
   arrival = chapters.arrival(night)
-  var rows = List<Row>(), bottom = head.bottom + 34
+  var rows = List<Row>(), y = head.bottom + 34
   for start in line_starts(night.diary, setup.cast) {
-    rows.push(Row { start, top: bottom, bottom: bottom + row_height })
-    bottom += row_height
+    rows.push(Row { start, top: y, bottom: y + 2 * (captions.clearance + captions.tier_height) })
+    y = rows[rows.size - 1].bottom
   }
 
   last_minute = max(arrival, entries.last()?.minute else 0)
-  chart = Chart { entries, people: setup.cast, watch, last_minute, rows }
+  var chart = Chart { entries, people: setup.cast, watch, last_minute, rows }
+  while chart.place_captions() is some(crowded) { chart.add_tier(crowded) }
+
+  bottom = chart.rows.last()?.bottom else y
   drawing = Html.join([
     head.drawing,
     Html.join(chart.rows.map(row => chart.band(row))),
     chart.clock(head.bottom + 34, bottom, arrival),
     Html.join(chart.rows.map(row => chart.finding_out(row.start))),
+    chart.kindnesses(),
   ])
 
   Section { drawing, bottom: bottom + 50 }
+}
+
+// A kindness with the entry that it's in.
+data Deed { who: Role, minute: Int, kindness: Kindness }
+
+fn Chart.deeds_of(self, who: Role) -> List<Deed> {
+  @entries.filter_map(entry => {
+    :helped(kindness) = entry.what else return none
+    if entry.who == who { Deed { who, minute: entry.minute, kindness } } else { none }
+  })
+}
+
+fn Chart.caption(self, deed: Deed) -> Text {
+  "{@watch.time(deed.minute)} {deed.kindness.mercy.caption}"
+}
+
+fn Chart.arrow_to(self, deed: Deed) -> Curve? {
+  cause = @entries[try deed.kindness.cause]
+  (from, to) = (@point(cause.who, cause.minute), @point(deed.who, deed.minute))
+  curve.arrow(from, to, @marks_besides(from, to))
+}
+
+fn Chart.whisper(self, by: Role, entry: Entry) -> Curve {
+  (from, to) = (@point(by, entry.minute), @point(entry.who, entry.minute))
+  curve.whisper(from, to, @marks_besides(from, to))
+}
+
+fn Chart.marks_besides(self, from: Point, to: Point) -> List<Point> {
+  @entries.map(entry => @point(entry.who, entry.minute)).filter(mark => mark != from and mark != to)
+}
+
+// Gives every row its spots, or returns the position of one that's too crowded.
+fn Chart.place_captions(edit self) -> Int? {
+  var curves = List<Curve>()
+  for row in @rows {
+    if row.start.what is :was_told(by, _) { curves.push(@whisper(by, row.start)) }
+    curves.append(@deeds_of(row.start.who).filter_map(deed => @arrow_to(deed)))
+  }
+
+  for index in 0..@rows.size {
+    row = @rows[index]
+    wanted = @deeds_of(row.start.who).map(deed => {
+      Caption {
+        mark: @point(deed.who, deed.minute),
+        width: ink.widest(@caption(deed), captions.font_size),
+      }
+    })
+
+    room = Rect { left, top: row.top, right: right + 14, bottom: row.bottom }
+    spots = captions.place(wanted, room, curves) else return index
+    @rows[index].spots = spots
+  }
+
+  none
+}
+
+fn Chart.add_tier(edit self, crowded: Int) {
+  for index, edit row in @rows {
+    if index > crowded { row.top += 2 * captions.tier_height }
+    if index >= crowded { row.bottom += 2 * captions.tier_height }
+  }
 }
 
 fn Chart.band(self, row: Row) -> Html {
@@ -107,16 +172,6 @@ fn Chart.clock(self, top: Int, bottom: Int, arrival: Int) -> Html {
   Html.join(parts)
 }
 
-// It bows back a little, to keep off the clock's rules and any marks in the same minute.
-fn Chart.whisper(self, by: Role, entry: Entry) -> Curve {
-  (from, to) = (@point(by, entry.minute), @point(entry.who, entry.minute))
-  Curve {
-    from,
-    bend: Point { x: from.x - 24 - (to.y - from.y).abs() / 16, y: (from.y + to.y) / 2 },
-    to,
-  }
-}
-
 fn Chart.finding_out(self, entry: Entry) -> Html {
   at = @point(entry.who, entry.minute)
   subject = "{@watch.time(entry.minute)} {@name(entry.who)}"
@@ -131,4 +186,42 @@ fn Chart.finding_out(self, entry: Entry) -> Html {
 
   objects = @entries.any(other => other.who == entry.who and other.what is :objected)
   ink.described("{subject} smells it", [ink.figure(if objects { :objection } else { :whiff }, at)])
+}
+
+fn Chart.kindnesses(self) -> Html {
+  var marks = List<Html>(), lettering = List<Html>()
+  for row in @rows {
+    for index, deed in @deeds_of(row.start.who) {
+      spot = row.spots[index]
+      style = Style { size: captions.font_size, anchor: spot.anchor, slant: :italic }
+      marks.push(@kindness(deed, spot))
+      lettering.push(ink.text(spot.x(), spot.box.bottom - 5, @caption(deed), style))
+    }
+  }
+
+  Html.join(marks + [ink.overprint(lettering)])
+}
+
+fn Chart.kindness(self, deed: Deed, spot: Spot) -> Html {
+  mark = @point(deed.who, deed.minute)
+  edge = if spot.box.top < mark.y { spot.box.bottom - 1 } else { spot.box.top + 2 }
+  var shapes: List<Html> = [
+    ink.hover_area(spot.box),
+    ink.path("M{mark.x} {mark.y}L{spot.x()} {edge}", "none"),
+    ink.figure(:heart, mark),
+  ]
+
+  if @arrow_to(deed) is some(arrow) { shapes.push(ink.arrow(arrow.steps())) }
+  ink.described(@hover(deed), shapes)
+}
+
+fn Chart.hover(self, deed: Deed) -> Text {
+  reason = if deed.kindness.cause is some(index) {
+    cause = @entries[index]
+    ", because of {@name(cause.who)} at {@watch.time(cause.minute)}"
+  } else {
+    ""
+  }
+
+  "{@watch.time(deed.minute)} {@name(deed.who)} helps{reason}: {deed.kindness.mercy.caption}"
 }

@@ -1,5 +1,5 @@
 // These compare the finished chart with the diary and the printed story.
-import /src/looking { Thing, hovers, number, placed, texts, things, words }
+import /src/looking { Thing, attribute, hovers, number, placed, texts, things, words }
 import /src/picture
 import /src/reading { time_after, told }
 import /src/seeds { Seed }
@@ -112,4 +112,97 @@ test "the clock runs on for someone who smells it after he has arrived" {
   expect last.minute > chapters.arrival(told(56374).2)
   thing = chart.only("{chart.time(last.minute)} {chart.name(last.who)} smells it")
   expect left < number(thing.markup, "x") <= right
+}
+
+// Where the arrow in this markup starts, bends and ends, if there is one.
+fn arrow_in(markup: Str) -> (Point, Point, Point)? {
+  tag = try markup.split('<').first_where(tag => tag.contains("arrowhead"))
+  steps = attribute(tag, "d").replace("M", "").replace("Q", " ")
+  [x0, y0, x1, y1, x2, y2] = steps.words().filter_map(word => word.to_int()) else panic("one curve")
+  (Point { x: x0, y: y0 }, Point { x: x1, y: y1 }, Point { x: x2, y: y2 })
+}
+
+fn is_beside(a: Point, b: Point) -> Bool { (a.x - b.x).abs() <= 14 and (a.y - b.y).abs() <= 14 }
+
+// The mark that's drawn for an entry. An objection's is where the objector smelled it.
+fn Reading.mark(self, entry: Entry) -> Thing {
+  subject = "{@time(entry.minute)} {@name(entry.who)}"
+  :helped(kindness) = entry.what else return @only("{subject} smells it")
+  cause = @entries[kindness.cause else return @only("{subject} helps: {kindness.mercy.caption}")]
+  @only(
+    "{subject} helps, because of {@name(cause.who)} at {@time(cause.minute)}: {kindness.mercy.caption}"
+  )
+}
+
+fn center(thing: Thing) -> Point {
+  (placed(thing.markup, "heart") + placed(thing.markup, "objection"))[0]
+}
+
+fn check_kindnesses(seed: Seed) {
+  chart = read_chart(seed)
+  for entry in chart.entries {
+    :helped(kindness) = entry.what else continue
+    thing = chart.mark(entry)
+    heart = center(thing)
+    expect chart.is_at(heart, entry.who, entry.minute)
+
+    caption = "{chart.time(entry.minute)} {kindness.mercy.caption}"
+    [label] = chart.lettering.filter(text => words(text) == caption) else panic("one caption")
+    expect (number(label, "x") - heart.x).abs() <= 8 and (number(label, "y") - heart.y).abs() < 70
+
+    expect (arrow_in(thing.markup) is none) == (kindness.cause is none)
+    if arrow_in(thing.markup) is some((from, _, to)) and kindness.cause is some(cause) {
+      expect is_beside(from, center(chart.mark(chart.entries[cause]))) and is_beside(to, heart)
+    }
+  }
+
+  expect chart.drawn.count(thing => thing.hover.contains(" helps"))
+    == chart.entries.count(entry => entry.what is :helped(_))
+}
+
+test "each kindness is drawn once, with its caption and an arrow from its cause" (seed: Seed) {
+  check_kindnesses(seed)
+}
+
+// These have the most kindnesses, the most from one person, and the longest aftermath, in the
+// first 200,000.
+test "so is each on the busiest evenings" { check_kindnesses(each(4, 21958, 6825)) }
+
+// This goes by the picture alone.
+test "no heart is left of where its line starts, and every arrow runs to the right" (seed: Seed) {
+  drawn = things(seed)
+  starts = drawn.flat_map(thing => {
+    ["whiff", "objection", "whisper"].flat_map(figure => placed(thing.markup, figure))
+  })
+
+  for thing in drawn {
+    for mark in placed(thing.markup, "heart") + placed(thing.markup, "teller") {
+      expect starts.any(start => start.y == mark.y and start.x <= mark.x)
+    }
+
+    if arrow_in(thing.markup) is some((from, bend, to)) {
+      expect from.x <= bend.x <= to.x and from.x < to.x
+    }
+  }
+}
+
+test "the ticket's evenings have these kindnesses and arrows" {
+  (seed, kindnesses, arrows) = each((8, 14, 7), (55, 9, 4), (1, 11, 5))
+  expect count(Seed(seed), " helps") == kindnesses
+  expect count(Seed(seed), ", because of ") == arrows
+  expect picture.draw(Seed(seed)).count("url(#arrowhead)") == arrows
+}
+
+test "the ticket's kindnesses have these causes and times" {
+  expect hovers(8).has("6:21 Wendell helps: the little one")
+  expect hovers(8).has("6:24 Lucia helps, because of Wendell at 6:21: the cot")
+  expect count(55, "6:39 Casimir helps, because of Mrs. Rasmussen at 6:32: ") == 1
+  expect count(55, "6:46 Signe helps, because of Casimir at 6:39: ") == 1
+  expect count(55, "6:49 Mr. Grimaldi helps: ") == 1
+  for name in ["Anton", "Marguerite", "Nell"] {
+    expect count(55, "{name} smells it") == 1 and count(55, "{name} helps") == 0
+  }
+
+  expect hovers(1).count(hover => hover.starts_with("7:07 ") and hover.contains(" helps")) == 2
+  expect count(4, " helps") == 19
 }

@@ -49,3 +49,7 @@
   <path d="M-5 0h.1M0 0h.1M5 0h.1" stroke-width="3"/>
 </g>
 <circle id="teller" r="4.5" fill="#35608f" stroke="none"/>
+<path id="heart" d="M0 9c-13-9-10-17-4.5-17q3.5 0 4.5 4q1-4 4.5-4c5.5 0 8.5 8-4.5 17z" fill="#a3301f" stroke="#fbf4e0" stroke-width="1"/>
+<marker id="arrowhead" viewBox="-11 -6 13 12" markerUnits="userSpaceOnUse" markerWidth="13" markerHeight="12" orient="auto">
+  <path d="M2 0l-13-5.5 3 5.5-3 5.5z" fill="#a3301f"/>
+</marker>

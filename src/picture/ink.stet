@@ -37,10 +37,33 @@ pub fn text(x: Int, y: Int, words: Str, style: Style) -> Html {
     """
 }
 
+// The reader's font isn't known, so this allows for DejaVu Serif, the widest that's likely.
+pub fn widest(words: Str, size: FontSize) -> Int {
+  (words.bytes.sum(letter => percent_of_size(letter)) * size).ceil_div(100)
+}
+
+fn percent_of_size(letter: u8) -> Int {
+  match letter {
+    ' ' | '.' | ',' | ':' | '-' | 'i' | 'j' | 'l' => 34
+    'f' | 'r' | 't' => 48
+    'm' | 'w' | 'M' | 'W' => 103
+    'A'..='Z' => 88
+    else => 65
+  }
+}
+
 pub fn rect(box: Rect, fill: Str, outline: Str = black) -> Html {
   Rect { left, top, right, bottom } = box
   """
     <rect x="{left}" y="{top}" width="{right - left}" height="{bottom - top}" fill="{fill}" stroke="{outline}"/>
+    """
+}
+
+// It can't be seen, but a pointer finds it.
+pub fn hover_area(box: Rect) -> Html {
+  Rect { left, top, right, bottom } = box
+  """
+    <rect x="{left}" y="{top}" width="{right - left}" height="{bottom - top}" fill="none" pointer-events="all"/>
     """
 }
 
@@ -61,9 +84,23 @@ pub fn line(steps: Str, pen: Pen) -> Html {
     """
 }
 
+pub fn arrow(steps: Str) -> Html {
+  """
+    <path d="{steps}" fill="none" stroke="{red}" stroke-width="2" marker-end="url(#arrowhead)"/>
+    """
+}
+
 // Gives some shapes their hover text, which is also what a screen reader says of them.
 pub fn described(words: Str, shapes: [Html]) -> Html {
   "\n<g role=\"img\"><title>{words}</title>{shapes}</g>\n"
+}
+
+// Lettering that goes over everything else, with a margin that hides any line behind it. What it
+// says has to be in some hover text too, since neither a pointer nor a screen reader finds it.
+pub fn overprint(lettering: [Html]) -> Html {
+  """
+    <g aria-hidden="true" pointer-events="none" stroke="{tint}" stroke-width="6" stroke-linejoin="round" paint-order="stroke">{lettering}</g>
+    """
 }
 
 // The heading of a section, with a line of explanation.
@@ -95,6 +132,7 @@ pub type Figure =
   | objection
   | whisper
   | teller
+  | heart
 
 // What each Figure looks like. This goes in the picture once.
 pub const figures: Html = embed "figures.html"

@@ -1,0 +1,93 @@
+// Finds room for the captions on one line of the chart.
+import ./curve { Curve }
+import ./ink { Anchor, Point, Rect }
+
+pub const font_size = 16
+
+// Captions go in tiers above and below the line. The first tier starts this far from it.
+pub const clearance = 14
+pub const tier_height = 20
+
+// The space that's kept between two captions.
+const gap = 10
+
+pub data Caption { mark: Point, width: Int }
+
+// The words are set against the `anchor` side of `box`, since they may be narrower than it.
+pub data Spot { box: Rect, anchor: Anchor }
+
+pub fn Spot.x(self) -> Int {
+  match @anchor {
+    :start => @box.left
+    :middle => (@box.left + @box.right) / 2
+    :end => @box.right
+  }
+}
+
+// Where a caption could go, the nearest to its mark first.
+fn spots(caption: Caption, band: Rect) -> List<Spot> {
+  Caption { mark, width } = caption
+  sides: List<(Anchor, Int)> = [
+    (:middle, mark.x - width / 2),
+    (:start, mark.x + 8),
+    (:end, mark.x - 8 - width),
+  ]
+  var found = List<Spot>()
+  for offset in clearance..band.bottom - mark.y by tier_height {
+    for top in [mark.y - offset - tier_height, mark.y + offset] {
+      for (anchor, left) in sides {
+        found.push(Spot {
+          box: Rect { left, top, right: left + width, bottom: top + tier_height },
+          anchor,
+        })
+      }
+    }
+  }
+
+  found
+}
+
+fn is_within(box: Rect, band: Rect) -> Bool {
+  band.left <= box.left
+    and box.right <= band.right
+    and band.top <= box.top
+    and box.bottom <= band.bottom
+}
+
+fn is_clear_of(a: Rect, b: Rect) -> Bool {
+  a.right + gap <= b.left or b.right + gap <= a.left or a.bottom <= b.top or b.bottom <= a.top
+}
+
+// Returns a spot for each caption, under as few of the `curves` as it can find. It's none if the
+// band needs another tier.
+pub fn place(captions: [Caption], band: Rect, curves: [Curve]) -> List<Spot>? {
+  var placed = List<Spot>()
+  for caption in captions {
+    free = spots(caption, band).filter(spot => {
+      is_within(spot.box, band) and placed.all(other => is_clear_of(spot.box, other.box))
+    })
+
+    placed.push(try free.min_by(spot => curves.count(curve => curve.crosses(spot.box))))
+  }
+
+  placed
+}
+
+fn band_of(tiers: Int) -> Rect {
+  reach = clearance + tiers * tier_height
+  Rect { left: 0, top: -reach, right: 150, bottom: reach }
+}
+
+test "captions that crowd each other go above and below, and then need another tier" {
+  crowd = [60, 70, 80].map(x => Caption { mark: Point { x, y: 0 }, width: 100 })
+  expect place(crowd[..2], band_of(1), [])?.map(spot => spot.box.top) == [-34, 14]
+  expect place(crowd, band_of(1), []) is none
+  expect place(crowd, band_of(2), [])?.map(spot => spot.box.top) == [-34, 14, -54]
+}
+
+test "a caption keeps out from under an arrow" {
+  mark = Point { x: 40, y: 0 }
+  above = Curve { from: Point { x: 40, y: -90 }, bend: Point { x: 40, y: -50 }, to: mark }
+  expect place([Caption { mark, width: 60 }], band_of(1), [above]) is some([spot])
+    and spot.anchor == :start
+}
