@@ -9,7 +9,7 @@ pub data Thing { hover: Text, markup: Text }
 pub fn things(seed: Seed) -> List<Thing> {
   picture.draw(seed).split_text("<g role=\"img\"><title>").list()[1..].map(part => {
     (hover, some(rest)) = part.cut_text("</title>") else panic("a title has an end")
-    Thing { hover, markup: rest.cut_text("</g>").0 }
+    Thing { hover, markup: rest.cut_text("</g>\n").0 }
   })
 }
 

@@ -4,6 +4,7 @@ import ./cast { Cast }
 import ./evening
 import ./picture/chain
 import ./picture/cutaways
+import ./picture/fruit { Portions }
 import ./picture/ink { Point, Section, Style }
 import ./seeds { Seed }
 import ./story
@@ -14,11 +15,14 @@ pub fn draw(seed: Seed) -> Text uses nothing {
   setup = evening.draw_setup(seed)
   night = evening.run(setup, seeds.stream(seed, :evening))
   watch = Narrator.new(setup.cast, night, seeds.stream(seed, :narrator)).watch
+  portions = Portions.new(setup, night, watch)
 
   head = heading(setup.cast, seed)
   hotel = cutaways.draw(head.bottom, setup, night, watch)
-  chart = chain.draw(hotel.bottom, setup, night, watch)
-  framed(Html.join([head.drawing, hotel.drawing, chart.drawing]), chart.bottom + ink.margin).xml()
+  chart = chain.draw(hotel.bottom, setup, night, watch, portions)
+  foot = footer(chart.bottom, portions)
+  drawing = Html.join([head, hotel, chart, foot].map(section => copy section.drawing))
+  framed(drawing, foot.bottom + ink.margin).xml()
 }
 
 fn heading(people: Cast, seed: Seed) -> Section {
@@ -33,6 +37,10 @@ fn heading(people: Cast, seed: Seed) -> Section {
   ])
 
   Section { drawing, bottom: 220 }
+}
+
+fn footer(top: Int, portions: Portions) -> Section {
+  Section { drawing: portions.plate(Point { x: 1370, y: top + 132 }), bottom: top + 272 }
 }
 
 fn framed(drawing: Html, height: Int) -> Html {

@@ -7,11 +7,12 @@ import /src/story/chapters
 import /src/watch { Watch }
 import ./captions { Caption, Spot }
 import ./curve { Curve }
+import ./fruit { Portions }
 import ./ink { Point, Rect, Section, Style }
 
-// The clock runs between these. The names are to its left.
+// The clock runs between these. The names are to its left, and the saucers to its right.
 const left = 326
-const right = 1330
+const right = 1304
 
 // The entries that start a line, from the top of the chart down.
 fn line_starts(diary: Diary, people: Cast) -> List<Entry> {
@@ -36,8 +37,12 @@ fn Chart.point(self, who: Role, minute: Int) -> Point { Point { x: @x(minute), y
 
 fn Chart.name(self, who: Role) -> Str { @people.person(who).name }
 
-pub fn draw(top: Int, setup: Setup, night: Evening, watch: Watch) -> Section {
-  head = ink.subheading(top, "The Chain", "Who knew, and which kindness made which necessary")
+pub fn draw(top: Int, setup: Setup, night: Evening, watch: Watch, portions: Portions) -> Section {
+  head = ink.subheading(
+    top,
+    "The Chain",
+    "Who knew, which kindness made which necessary, and who was thanked",
+  )
   entries = night.diary.entries
   arrival = chapters.arrival(night)
   var rows = List<Row>(), y = head.bottom + 34
@@ -57,6 +62,10 @@ pub fn draw(top: Int, setup: Setup, night: Evening, watch: Watch) -> Section {
     chart.clock(head.bottom + 34, bottom, arrival),
     Html.join(chart.rows.map(row => chart.finding_out(row.start))),
     chart.kindnesses(),
+    Html.join(chart.rows.filter_map(row => portions.given_to(row.start.who, Point {
+      x: right + 44,
+      y: row.y(),
+    }))),
   ])
 
   Section { drawing, bottom: bottom + 50 }

@@ -53,3 +53,21 @@
 <marker id="arrowhead" viewBox="-11 -6 13 12" markerUnits="userSpaceOnUse" markerWidth="13" markerHeight="12" orient="auto">
   <path d="M2 0l-13-5.5 3 5.5-3 5.5z" fill="#a3301f"/>
 </marker>
+<g id="piece" stroke="#7a5a1c" stroke-linecap="round">
+  <path d="M-2-17c10-1 13 9 11 19s-6 16-11 15-5-8-5-15-4-18 5-19z" fill="#f3cf55" stroke-width="1.2"/>
+  <path d="M0-11q5 8 1 20" fill="none" stroke-width=".7"/>
+</g>
+<g id="saucer">
+  <path d="M-22 5q22-7 44 0q-5 10-22 10t-22-10z" fill="#fffdf6" stroke="#35608f" stroke-width="1.8"/>
+  <use href="#piece" transform="translate(0 -1) rotate(-95) scale(.9)"/>
+</g>
+<g id="half" stroke="#7a5a1c" stroke-width="1.2" stroke-linejoin="round">
+  <path d="M4-9c-10-2-18 3-17 11s10 8 17 7z" fill="#f3cf55"/>
+  <ellipse cx="4" rx="4.5" ry="9" fill="#fdf0b8"/>
+  <ellipse cx="4" rx="1.6" ry="4" fill="#7a5a1c"/>
+</g>
+<g id="plate" fill="none" stroke="#35608f">
+  <circle r="114" fill="#fffdf6" stroke-width="2.5"/>
+  <circle r="103" stroke-width="7" stroke-dasharray="0.1 13.38" stroke-linecap="round"/>
+  <circle r="92" stroke-width="1.2"/>
+</g>

@@ -133,9 +133,17 @@ pub type Figure =
   | whisper
   | teller
   | heart
+  | piece
+  | saucer
+  | half
+  | plate
 
 // What each Figure looks like. This goes in the picture once.
 pub const figures: Html = embed "figures.html"
+
+pub fn turned(drawing: Html, degrees: Int, center: Point) -> Html {
+  "<g transform=\"rotate({degrees} {center.x} {center.y})\">{drawing}</g>"
+}
 
 // `color` is for furniture, which is only an outline.
 pub fn figure(name: Figure, at: Point, color: Str = black) -> Html {
