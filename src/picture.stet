@@ -5,7 +5,8 @@ import ./evening
 import ./picture/chain
 import ./picture/cutaways
 import ./picture/fruit { Portions }
-import ./picture/ink { Point, Section, Style }
+import ./picture/ink { Point, Rect, Section, Style }
+import ./picture/key
 import ./seeds { Seed }
 import ./story
 import ./story/narrator { Narrator }
@@ -40,7 +41,13 @@ fn heading(people: Cast, seed: Seed) -> Section {
 }
 
 fn footer(top: Int, portions: Portions) -> Section {
-  Section { drawing: portions.plate(Point { x: 1370, y: top + 132 }), bottom: top + 272 }
+  bottom = top + 276
+  drawing = Html.join([
+    key.draw(Rect { left: ink.margin, top: top + 20, right: 1170, bottom }),
+    portions.plate(Point { x: 1362, y: top + 134 }),
+  ])
+
+  Section { drawing, bottom }
 }
 
 fn framed(drawing: Html, height: Int) -> Html {

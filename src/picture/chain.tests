@@ -190,7 +190,7 @@ test "the ticket's evenings have these kindnesses and arrows" {
   (seed, kindnesses, arrows) = each((8, 14, 7), (55, 9, 4), (1, 11, 5))
   expect count(Seed(seed), " helps") == kindnesses
   expect count(Seed(seed), ", because of ") == arrows
-  expect picture.draw(Seed(seed)).count("url(#arrowhead)") == arrows
+  expect things(Seed(seed)).sum(thing => thing.markup.count("url(#arrowhead)")) == arrows
 }
 
 test "the ticket's kindnesses have these causes and times" {

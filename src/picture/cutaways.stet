@@ -175,6 +175,11 @@ fn duct(frame: Frame, box: Rect, shade: Shade) -> List<Html> {
   [ink.path(frame.polyline(elbow) + "z", shade.fill), ink.path(joints, "none")]
 }
 
+pub fn sample_duct(center: Point) -> List<Html> {
+  frame = Frame { left: center.x - 24, top: center.y - 13, width: plan_width }
+  duct(frame, Rect { left: 0, top: 0, right: 48, bottom: 26 }, :none_at_all)
+}
+
 // From each floor a flight goes up to a landing on the left, and another comes back.
 fn flights(frame: Frame) -> Text {
   var corners: List<(Int, Int)> = [(102, 306)], y = 306
