@@ -1,4 +1,4 @@
-import ./looking { hovers, placed, things }
+import ./looking { attribute, hovers, number, placed, texts, things, words }
 import ./picture/shades { Shade }
 import ./reading { told }
 
@@ -49,4 +49,48 @@ test "nothing is drawn twice, or besides the things that the evening has" (seed:
     expect placed(evening_only, figure).size
       == things(seed).sum(thing => placed(thing.markup, figure).size)
   }
+}
+
+// The most room that a <text> could take. slow/measure_text.sh has a browser measure it.
+fn extent(text: Str) -> Rect {
+  (x, y, size) = (number(text, "x"), number(text, "y"), number(text, "font-size"))
+  expect size >= 12
+  width = ink.widest(words(text), size)
+  left = match attribute(text, "text-anchor") {
+    "start" => x
+    "end" => x - width
+    else => x - width / 2
+  }
+
+  Rect {
+    left,
+    top: y - (size * 93).ceil_div(100),
+    right: left + width,
+    bottom: y + size.ceil_div(4),
+  }
+}
+
+fn check_lettering(seed: Seed) {
+  svg = draw(seed)
+  height = number(svg, "height")
+  expect attribute(svg, "viewBox") == "0 0 1600 {height}"
+  boxes = texts(svg).map(text => (words(text), extent(text)))
+  for index, (said, a) in boxes {
+    expect 40 <= a.left and a.right <= 1560 and 40 <= a.top and a.bottom <= height - 40
+    for (other, b) in boxes[..index] {
+      if a.left < b.right and b.left < a.right and a.top < b.bottom and b.top < a.bottom {
+        panic("\"{said}\" overlaps \"{other}\"")
+      }
+    }
+  }
+}
+
+test "no text is under 12 pixels, overlaps other text or leaves the page" (seed: Seed) {
+  check_lettering(seed)
+}
+
+// The most kindnesses, the most from one person, the longest evening and the shortest, in the first
+// 200,000, and then the longest seed.
+test "nor on the busiest evenings" {
+  check_lettering(each(4, 21958, 6825, 28370, 18446744073709551615))
 }

@@ -59,7 +59,7 @@ pub fn draw(top: Int, setup: Setup, night: Evening, watch: Watch, portions: Port
   drawing = Html.join([
     head.drawing,
     Html.join(chart.rows.map(row => chart.band(row))),
-    chart.clock(head.bottom + 34, bottom, arrival),
+    chart.clock(head.bottom + 30, bottom + 4, arrival),
     Html.join(chart.rows.map(row => chart.finding_out(row.start))),
     chart.kindnesses(),
     Html.join(chart.rows.filter_map(row => portions.given_to(row.start.who, Point {
@@ -68,7 +68,7 @@ pub fn draw(top: Int, setup: Setup, night: Evening, watch: Watch, portions: Port
     }))),
   ])
 
-  Section { drawing, bottom: bottom + 50 }
+  Section { drawing, bottom: bottom + 56 }
 }
 
 // A kindness with the entry that it's in.

@@ -62,9 +62,9 @@
   <use href="#piece" transform="translate(0 -1) rotate(-95) scale(.9)"/>
 </g>
 <g id="half" stroke="#7a5a1c" stroke-width="1.2" stroke-linejoin="round">
-  <path d="M4-9c-10-2-18 3-17 11s10 8 17 7z" fill="#f3cf55"/>
-  <ellipse cx="4" rx="4.5" ry="9" fill="#fdf0b8"/>
-  <ellipse cx="4" rx="1.6" ry="4" fill="#7a5a1c"/>
+  <path d="M2-9c9 0 16 3 15 9s-8 8-15 8" fill="none" stroke-dasharray="2 3"/>
+  <path d="M2-9c-11-1-19 4-18 11s10 6 18 6z" fill="#f3cf55"/>
+  <path d="M-10 1q5-4 12-3" fill="none" stroke-width=".7"/>
 </g>
 <g id="plate" fill="none" stroke="#35608f">
   <circle r="114" fill="#fffdf6" stroke-width="2.5"/>
