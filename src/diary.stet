@@ -26,6 +26,13 @@ pub spec fn was_reached(entries: [Entry], count: Int, role: Role) -> Bool {
   }
 }
 
+// Whether the entry at `cause` is a kindness or an objection, from before this minute.
+pub spec fn came_before(entries: [Entry], cause: Size, minute: Int) -> Bool {
+  cause < entries.size
+    and entries[cause].what is :objected | :helped(_)
+    and entries[cause].minute < minute
+}
+
 pub type Diary { pub readonly entries: List<Entry> = [], pub readonly minute: Int = 0 }
   // Nobody reacts before the smell or a whisper has reached them.
   claim every i, entry in @entries {
@@ -35,6 +42,13 @@ pub type Diary { pub readonly entries: List<Entry> = [], pub readonly minute: In
   // A kindness is put down to whoever did it, so nobody is thanked for another's.
   claim every entry in @entries {
     if entry.what is :helped(kindness) { entry.who == kindness.mercy.helper }
+  }
+
+  // What made a kindness necessary came first, so the picture's arrows run forward in time.
+  claim every entry in @entries {
+    if entry.what is :helped(kindness) and kindness.cause is some(cause) {
+      came_before(@entries, cause, entry.minute)
+    }
   }
 
   // Nobody whispers what they don't know.
@@ -124,6 +138,7 @@ pub fn Diary.object(edit self, who: Role) -> Size {
 // Returns the position of the new entry.
 pub fn Diary.help(edit self, place: Place, take kindness: Kindness) -> Size {
   proved require @knows(kindness.mercy.helper)
+  proved require if kindness.cause is some(cause) { came_before(@entries, cause, @minute) }
 
   who = kindness.mercy.helper
   @entries.push(Entry { minute: @minute, who, place, what: :helped(kindness) })

@@ -2,7 +2,7 @@
 import random { Rng }
 import ./air { Air }
 import ./cast { Cast, Role }
-import ./diary { Diary, Entry, Kindness, was_reached }
+import ./diary { Diary, Entry, Kindness, came_before, was_reached }
 import ./hotel { Draught, Place, is_one_step }
 import ./plot
 import ./route { Route, Scene }
@@ -99,6 +99,12 @@ spec fn is_in_hand(entries: [Entry], matter: Matter) -> Bool {
     }
 }
 
+// It's noticed after whatever caused it, and falls to nobody until then.
+spec fn is_in_turn(diary: Diary, matter: Matter) -> Bool {
+  (if matter.cause is some(cause) { came_before(diary.entries, cause, matter.noticed_at) })
+    and if matter.errand is not none { matter.noticed_at <= diary.minute }
+}
+
 type Simulation {
   setup: read Setup,
   rng: Rng,
@@ -111,6 +117,7 @@ type Simulation {
 }
   claim @minutes.size == @diary.minute + 1 and @minutes[@diary.minute].air == @air
   claim every matter in @matters { is_in_hand(@diary.entries, matter) }
+  claim every matter in @matters { is_in_turn(@diary, matter) }
   claim is_carried_in(@minutes)
   claim is_all_from_the_fruit(@setup.ripeness, @minutes)
   claim smelled_truly(@setup.cast, @diary.entries, @minutes)
@@ -271,6 +278,8 @@ fn sniff(edit diary: Diary, setup: Setup, role: Role, air: Air) -> (Trouble, Siz
     diary.entries[i].minute == diary.minute and can_smell(setup.cast, diary.entries[i].who, air)
   }
 
+  claim if result is some((_, cause)) { came_before(diary.entries, cause, diary.minute + 1) }
+
   if not diary.sniff(role, setup.cast, air) { return none }
   trouble = try setup.plot.objections.get(role)
   (trouble, diary.object(role))
@@ -342,7 +351,7 @@ fn Simulation.find_helper(edit self, index: Int) {
 
 // Spends a minute on a matter, and puts it back if that doesn't settle it.
 fn Simulation.attend_to(edit self, take matter: Matter) {
-  proved require is_in_hand(@diary.entries, matter)
+  proved require is_in_hand(@diary.entries, matter) and is_in_turn(@diary, matter)
   claim never panics
   claim (old @diary).entries.is_prefix_of(@diary.entries)
   claim @matters.size >= (old @matters).size
@@ -372,6 +381,9 @@ fn Simulation.attend_to(edit self, take matter: Matter) {
 
 fn Simulation.finish(edit self, kindness: Kindness, place: Place) {
   proved require @diary.knows(kindness.mercy.helper)
+  proved require if kindness.cause is some(cause) {
+    came_before(@diary.entries, cause, @diary.minute)
+  }
 
   entry = @diary.help(place, kindness)
   mercy = kindness.mercy

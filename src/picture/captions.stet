@@ -58,9 +58,26 @@ fn is_clear_of(a: Rect, b: Rect) -> Bool {
   a.right + gap <= b.left or b.right + gap <= a.left or a.bottom <= b.top or b.bottom <= a.top
 }
 
+spec fn overlap(a: Rect, b: Rect) -> Bool {
+  max(a.left, b.left) < min(a.right, b.right) and max(a.top, b.top) < min(a.bottom, b.bottom)
+}
+
 // Returns a spot for each caption, under as few of the `curves` as it can find. It's none if the
 // band needs another tier.
 pub fn place(captions: [Caption], band: Rect, curves: [Curve]) -> List<Spot>? {
+  claim if result is some(found) { found.size == captions.size }
+
+  // None strays into another line's band, or is laid over another caption.
+  claim if result is some(found) {
+    every i, spot in found {
+      band.top <= spot.box.top
+        and spot.box.bottom <= band.bottom
+        and band.left <= spot.box.left
+        and spot.box.right <= band.right
+        and every other in found[..i] { not overlap(spot.box, other.box) }
+    }
+  }
+
   var placed = List<Spot>()
   for caption in captions {
     free = spots(caption, band).filter(spot => {

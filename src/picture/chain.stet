@@ -1,7 +1,7 @@
 // Who found out, and what they did about it, as a chart against the clock.
 import markup
 import /src/cast { Cast, Role }
-import /src/diary { Diary, Entry, Kindness }
+import /src/diary { Diary, Entry, Kindness, was_reached }
 import /src/evening { Evening, Setup }
 import /src/story/chapters
 import /src/watch { Watch }
@@ -14,9 +14,41 @@ import ./ink { Point, Rect, Section, Style }
 const left = 326
 const right = 1304
 
+spec fn actor(entry: Entry) -> Role {
+  if entry.what is :was_told(by, _) { by } else { entry.who }
+}
+
+spec fn has_begun(starts: [Entry], who: Role, minute: Int) -> Bool {
+  any start in starts { start.who == who and start.minute <= minute }
+}
+
 // The entries that start a line, from the top of the chart down.
 fn line_starts(diary: Diary, people: Cast) -> List<Entry> {
+  // Each finding-out starts one line, and nothing else does.
+  claim is_permutation(
+    result,
+    diary.entries.filter(entry => entry.what is :smelled | :was_told(_, _)),
+  )
+
+  // The earliest comes first, and ties go by name.
+  claim every i in 1..result.size {
+    (above, below) = (result[i - 1], result[i])
+    above.minute < below.minute
+      or (above.minute == below.minute
+        and people.person(above.who).name <= people.person(below.who).name)
+  }
+
+  // Whoever helps, objects or whispers has a line, which has started by then.
+  claim every entry in diary.entries { has_begun(result, actor(entry), entry.minute) }
+
   starts = diary.entries.filter(entry => entry.informs(entry.who))
+  spec entries = diary.entries
+  prove every i, entry in entries { was_reached(entries, i + 1, actor(entry)) }
+  prove every i, entry in entries {
+    every earlier in entries[..i + 1] { earlier.minute <= entry.minute }
+  }
+
+  prove every entry in entries { has_begun(starts, actor(entry), entry.minute) }
   starts.sorted_by(entry => (entry.minute, people.person(entry.who).name[..]))
 }
 
