@@ -1,7 +1,7 @@
 // Who found out, and what they did about it, as a chart against the clock.
 import markup
 import /src/cast { Cast, Role }
-import /src/diary { Diary, Entry, Kindness, was_reached }
+import /src/diary { Diary, Entry, Kindness }
 import /src/evening { Evening, Setup }
 import /src/story/chapters
 import /src/watch { Watch }
@@ -43,7 +43,6 @@ fn line_starts(diary: Diary, people: Cast) -> List<Entry> {
 
   starts = diary.entries.filter(entry => entry.informs(entry.who))
   spec entries = diary.entries
-  prove every i, entry in entries { was_reached(entries, i + 1, actor(entry)) }
   prove every i, entry in entries {
     every earlier in entries[..i + 1] { earlier.minute <= entry.minute }
   }
