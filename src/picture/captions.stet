@@ -54,16 +54,16 @@ fn is_within(box: Rect, band: Rect) -> Bool {
     and box.bottom <= band.bottom
 }
 
-fn is_clear_of(a: Rect, b: Rect) -> Bool {
-  a.right + gap <= b.left or b.right + gap <= a.left or a.bottom <= b.top or b.bottom <= a.top
+fn is_clear_of(a: Rect, b: Rect, space: Size) -> Bool {
+  a.right + space <= b.left or b.right + space <= a.left or a.bottom <= b.top or b.bottom <= a.top
 }
 
 spec fn overlap(a: Rect, b: Rect) -> Bool {
   max(a.left, b.left) < min(a.right, b.right) and max(a.top, b.top) < min(a.bottom, b.bottom)
 }
 
-// Returns a spot for each caption, under as few of the `curves` as it can find. It's none if the
-// band needs another tier.
+// Returns a spot for each caption that hides no curve's head, and as few of the `curves` as it can.
+// It's none if the band needs another tier.
 pub fn place(captions: [Caption], band: Rect, curves: [Curve]) -> List<Spot>? {
   claim if result is some(found) { found.size == captions.size }
 
@@ -81,7 +81,9 @@ pub fn place(captions: [Caption], band: Rect, curves: [Curve]) -> List<Spot>? {
   var placed = List<Spot>()
   for caption in captions {
     free = spots(caption, band).filter(spot => {
-      is_within(spot.box, band) and placed.all(other => is_clear_of(spot.box, other.box))
+      is_within(spot.box, band)
+        and placed.all(other => is_clear_of(spot.box, other.box, gap))
+        and curves.all(curve => is_clear_of(spot.box, curve.head(), 0))
     })
 
     placed.push(try free.min_by(spot => curves.count(curve => curve.crosses(spot.box))))
@@ -102,9 +104,11 @@ test "captions that crowd each other go above and below, and then need another t
   expect place(crowd, band_of(2), [])?.map(spot => spot.box.top) == [-34, 14, -54]
 }
 
-test "a caption keeps out from under an arrow" {
+test "a caption keeps out from under an arrow, and further from its head" {
   mark = Point { x: 40, y: 0 }
+  caption = Caption { mark, width: 60 }
   above = Curve { from: Point { x: 40, y: -90 }, bend: Point { x: 40, y: -50 }, to: mark }
-  expect place([Caption { mark, width: 60 }], band_of(1), [above]) is some([spot])
-    and spot.anchor == :start
+  passing = Curve { ..above, to: Point { x: 40, y: 90 } }
+  expect place([caption], band_of(1), [passing]) is some([beside]) and beside.anchor == :start
+  expect place([caption], band_of(1), [above]) is some([below]) and below.box.top == clearance
 }

@@ -206,3 +206,22 @@ test "the ticket's kindnesses have these causes and times" {
   expect hovers(1).count(hover => hover.starts_with("7:07 ") and hover.contains(" helps")) == 2
   expect count(4, " helps") == 19
 }
+
+fn check_arrowheads(seed: Seed) {
+  drawn = things(seed).filter(thing => thing.hover.contains(" helps"))
+  for (_, bend, tip) in drawn.filter_map(thing => arrow_in(thing.markup)) {
+    // This is the middle of the arrowhead.
+    (dx, dy) = (bend.x - tip.x, bend.y - tip.y)
+    length = (dx * dx + dy * dy).isqrt()
+    head = Point { x: tip.x + 6 * dx / length, y: tip.y + 6 * dy / length }
+    for thing in drawn {
+      // A kindness's first shape is the room for its caption.
+      (x, y) = (head.x - number(thing.markup, "x"), head.y - number(thing.markup, "y"))
+      expect not (-2 < x < number(thing.markup, "width") + 2
+        and -2 < y < number(thing.markup, "height") + 2)
+    }
+  }
+}
+
+test "no caption hides the head of an arrow" (seed: Seed) { check_arrowheads(seed) }
+test "nor does that of the five sieves, which once did" { check_arrowheads(6825) }

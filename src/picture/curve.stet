@@ -22,7 +22,7 @@ pub fn Curve.crosses(self, box: Rect) -> Bool {
 // An arrow from one mark to a later one, which passes through as few of the `others` as it can.
 // Its bend is between its ends, so it never doubles back.
 pub fn arrow(from: Point, to: Point, others: [Point]) -> Curve {
-  choices = [70, 30, 50, 85, 15].map(percent => {
+  choices = [70, 30, 50, 60, 40, 80, 20, 90, 10, 100, 0].map(percent => {
     bend = Point {
       x: from.x + (to.x - from.x) * percent / 100,
       y: to.y + (from.y - to.y) * percent / 100,
@@ -45,20 +45,23 @@ pub fn whisper(from: Point, to: Point, others: [Point]) -> Curve {
   clearest(choices, others)
 }
 
+// It's better to graze a mark than to run through its middle.
 fn clearest(choices: [Curve], marks: [Point]) -> Curve {
-  choices.min_by(curve => marks.count(mark => curve.crosses(around(mark))))
-    else panic("there's always a choice")
+  choices.min_by(curve => {
+    [5, 9, mark_radius].map(reach => marks.count(mark => curve.crosses(around(mark, reach))))
+  }) else panic("there's always a choice")
 }
 
 const mark_radius = 13
 
-fn around(mark: Point) -> Rect {
-  Rect {
-    left: mark.x - mark_radius,
-    top: mark.y - mark_radius,
-    right: mark.x + mark_radius,
-    bottom: mark.y + mark_radius,
-  }
+fn around(at: Point, reach: Int = mark_radius) -> Rect {
+  Rect { left: at.x - reach, top: at.y - reach, right: at.x + reach, bottom: at.y + reach }
+}
+
+// The room that an arrowhead takes, which is about as long as a mark's radius.
+pub fn Curve.head(self) -> Rect {
+  back = off_mark(@to, @bend)
+  around(Point { x: (@to.x + back.x) / 2, y: (@to.y + back.y) / 2 }, 9)
 }
 
 // The edge of a mark, on the side that faces `toward`.
