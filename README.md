@@ -3,7 +3,8 @@
 An old man carries a forbidden durian up to his homesick wife, wrapped in his best cardigan. This
 command simulates the Hotel Perpetua minute by minute: his route, the smell in the rooms and ducts, who
 notices, who whispers to whom, and each kindness and the trouble that it makes for someone else. Then it
-writes the evening as a story of some 2,500 words, in which his account alternates with the truth.
+writes the evening as a story of some 2,500 words, in which his account alternates with the truth. It
+can also draw the evening, as a plate to print and hand over with the story.
 
 > The girl was having trouble with her stapler and never once looked up. I could have had a goat with me.
 
@@ -14,11 +15,31 @@ writes the evening as a story of some 2,500 words, in which his account alternat
     tmp/main --seed 7                     # the same seed always writes the same story
     tmp/main --seed 30 --out evening.txt  # saves it
 
-A seed is a whole number from 0 to 2^64 - 1. The exit code is 1 if the file can't be saved, and 2 for a
-wrong option.
+A seed is a whole number from 0 to 2^64 - 1. The exit code is 1 if a file can't be saved, and 2 for a
+wrong option, or if `--picture` and `--out` name the same file.
+
+## The picture
+`--picture FILE` also saves the evening as an SVG picture, which a browser can show or print. It has:
+- a cutaway of the hotel for each chapter but the last, with him, her, and every place shaded by the smell
+- a chart against the clock, with a line for each person who found out, a heart for each kindness, and an
+  arrow from whatever made it necessary
+- the saucers and halves at the ends of those lines, the couple's pieces on a plate, and a key
+
+Each thing in it has hover text. Here is all that it says of the maid on one evening:
+
+    $ tmp/main --seed 8 --picture evening.svg --out story.txt
+    $ grep -o '<title>[^<]*Lucia[^<]*' evening.svg | cut -c8-
+    6:23 Lucia is told by Wendell
+    6:24 Lucia helps, because of Wendell at 6:21: the cot
+    6:42 Lucia helps, because of Mrs. Rasmussen at 6:33: the drains
+    6:52 Lucia helps: the passkey
+    Saucer for Lucia, for 6:52
+
+The picture is saved first. If that fails there's no story, and if the story can't be saved the picture stays.
 
 ## What's proved
-These are about the simulation's record, and what's picked from it. Putting that into words is only tested.
+These are about the simulation's record, and what's picked from it. Putting that into words, or
+drawing it, is only tested.
 - Nobody objects or helps before the smell or a whisper has reached them. Each person finds out at most
   once, at their post. Only staff who know whisper, and only to staff who don't.
 - A kindness is put down to the person who did it. Whoever is picked to whisper isn't stuck somewhere, unless
@@ -44,8 +65,13 @@ These are about the simulation's record, and what's picked from it. Putting that
   anyone who has smelled it by that minute. The fourth-floor duct is picked for the first report that's
   made once she has smelled it, and for no other. That each chapter asks about its own last minute, and
   prints the duct that was picked, is only tested.
+- What made a kindness necessary is a kindness or an objection from an earlier minute.
+- The lines that are picked for the chart are one for each finding-out, the earliest first and then by name.
+  Whoever helps, objects or whispers has one that has begun by then.
+- The boxes that are picked for a line's captions stay in that line's band, and don't overlap. That room is
+  always found, and that the words fit their boxes, are only tested.
 
-The compiler also checks that writing a story uses no clock, file or chance other than its seed.
+The compiler also checks that writing a story or drawing it uses no clock, file or chance other than its seed.
 
 ## What's only tested
 - Drawing an evening and writing it up don't panic. Every trouble is answered, and she smells it while
@@ -65,13 +91,22 @@ The compiler also checks that writing a story uses no clock, file or chance othe
 - On the page, the smell's climb only rises, is never put below someone who has smelled it, and reaches
   the fourth floor in the first chapter by whose end she knows.
 - A seed repeats its story, seeds differ, and every mercy turns up on some evening.
-- Whatever fails while saving, the file holds the old story or all of the new one.
+- Whatever fails while saving, the file holds the old story or all of the new one, and the same goes
+  for the picture. Two names for one file are refused, links included.
+- Read back from the SVG, each finding-out, kindness and arrow is there once, on the right line and at the
+  right time by the printed clock. No heart comes before its line starts, and every arrow runs to the right.
+- The cutaways have the story's titles and times, and the air's shades. The saucers, halves and kept pieces
+  are the story's. A seed repeats its picture, and each mercy has a caption of its own.
+- No text is under 12 pixels, overlaps other text or leaves the page, in a font no wider than DejaVu Serif.
+  The tests estimate its size, and slow/measure_text.sh has Chromium measure it. The shades differ in gray.
 
 That the lines make sense together, and that the sentences on that list are innocent, was checked by reading.
-NOTES.md names some small things in which they don't agree.
+NOTES.md names some small things in which they don't agree. How the picture looks was checked by eye. On a
+busy chart an arrow may pass behind a caption, and on about one evening in 300, across another mark.
 
 ## Where things are
 - src/hotel.stet and src/air.stet are the building and the smell.
 - src/evening.stet is the simulation, which writes in src/diary.stet. src/saucers.stet shares the fruit.
 - src/plot/ has the troubles and mercies. To add one, read the top of src/plot.stet.
 - src/story.stet and src/story/ turn the diary into prose.
+- src/picture.stet and src/picture/ draw it. The little figures are in src/picture/figures.html.
