@@ -1,4 +1,4 @@
-import ./looking { attribute, hovers, number, placed, texts, things, words }
+import ./looking { attribute, number, placed, texts, things, words }
 import ./picture/shades { Shade }
 import ./reading { told }
 
@@ -36,7 +36,8 @@ test "the key has every shade and every mark" {
 
 test "nothing is drawn twice, or besides the things that the evening has" (seed: Seed) {
   (story, setup, night) = told(seed)
-  found = hovers(seed)
+  drawn = things(seed)
+  found = drawn.map(thing => copy thing.hover)
   in_cutaways = (setup.route.legs.size + 1) * (19 + 1)
   in_chart = night.diary.entries.count(entry => entry.what is not :objected)
   halves = found.count(hover => hover.starts_with("Half for "))
@@ -47,7 +48,7 @@ test "nothing is drawn twice, or besides the things that the evening has" (seed:
   evening_only = draw(seed).cut_text(">Key<").0
   for figure in "him whiff objection whisper teller heart saucer half".words() {
     expect placed(evening_only, figure).size
-      == things(seed).sum(thing => placed(thing.markup, figure).size)
+      == drawn.sum(thing => placed(thing.markup, figure).size)
   }
 }
 

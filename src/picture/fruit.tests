@@ -8,6 +8,7 @@ import /src/seeds { Seed }
 // The hover texts that the story's notes call for.
 fn portions_in_story(seed: Seed) -> List<Text> {
   (_, setup, night) = told(seed)
+  drawn = hovers(seed)
   var expected = List<Text>()
   for paragraph in paragraphs(seed) {
     rest = paragraph.strip_prefix("* For ") else continue
@@ -18,9 +19,9 @@ fn portions_in_story(seed: Seed) -> List<Text> {
       if paragraph.contains("\"{note}\"") { copy kindness.mercy.caption } else { none }
     }) else panic("the note is for one kindness")
 
-    [deed] = hovers(seed)
-        .filter(hover => hover.contains(" {name} helps") and hover.ends_with(": {caption}"))
-      else panic("that kindness is drawn")
+    [deed] = drawn.filter(
+      hover => hover.contains(" {name} helps") and hover.ends_with(": {caption}")
+    ) else panic("that kindness is drawn")
 
     expected.push("Saucer for {name}, for {deed.first_bytes(4)}")
 
