@@ -1,7 +1,10 @@
 # Notes
 
 ## Open questions about the spec
-None.
+- What should happen when `--pieces` is too few for the evening that `--seed` names? Seed 55 has seven
+  saucers, so eight pieces would leave the couple one. The ticket allows 8 to 24, but doesn't lift rule 3 or
+  rule 4, so for now that's "a number that can't be used", and is refused. Eight pieces are enough for about
+  12% of seeds, nine for 37%, ten for 74% and eleven for 96%. To tell the others, one of those rules has to give.
 
 ## Rules that must always hold
 1. Nobody reacts before the smell or a whisper has reached them, and nobody whispers what they don't know.
@@ -17,10 +20,15 @@ None.
 10. The picture and the story tell the same evening. Every finding-out, kindness, cause, saucer and half is
     drawn once, with the right person and time, and nothing else is.
 11. Nobody is drawn helping before the smell or a whisper has reached them, and every arrow runs forward in time.
+12. The saucers and the pieces on the plate add up to the number that the story gives.
+13. Without `--pieces`, every seed's story and picture are as they were before there was such an option. With
+    it, only the last chapter's two numbers and the picture's plate differ.
 
 ## Other rules
-- "Enough kept back for two" is at least one whole piece each. He always buys a fruit with a piece for
-  everyone in the cast, and two over, so she can't guess more helpers than there are pieces to spare.
+- "Enough kept back for two" is at least one whole piece each. Without `--pieces`, his fruit has 14 to 19:
+  a piece for everyone in the cast, and at least two over, so it's enough for any evening.
+- With `--seed`, a `--pieces` that's less than the evening's saucers and two more is a wrong option, and the
+  message says how many it needs. Without `--seed`, the new evening is one that the number is enough for.
 - The stapler, the other elevator and the drains aren't in every story. Each is the likeliest answer to its
   trouble.
 - A sound carries any distance, and she may give a saucer for it.
@@ -61,6 +69,7 @@ None.
 - Every mercy has a caption of its own, of up to five words.
 - An objection is at the minute when the objector smelled it, and shares that mark and its hover text. An
   arrow shares the hover text of the kindness that it leads to.
+- The pieces on the plate lie inside its rim, and none touches another.
 - At 1,600 pixels wide, no text is under 12 pixels, overlaps other text or leaves the page. The page grows
   taller on a busy evening. It's clear in gray, and needs no script and no other file.
 - The picture is saved before the story, whole or not at all. If it can't be, no story is printed or saved.
