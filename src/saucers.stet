@@ -2,8 +2,13 @@
 import ./cast { Role }
 import ./diary { Entry }
 
-// He buys a big one. The smallest has a piece for everyone in the cast, and two over.
-pub type Pieces = Int where 14 <= it <= 19
+pub type Pieces = Int where 8 <= it <= 24
+
+// A whole piece each for the couple.
+const fewest_kept = 2
+
+// The fruit can't fill every saucer and leave enough for two. One with `needed` pieces could.
+pub data TooFewPieces { needed: Int }
 
 // `entry` is the place in the diary of what it's for.
 pub data Saucer { helper: Role, entry: Size }
@@ -41,6 +46,10 @@ spec fn gives_away(entries: [Entry], entry: Entry, helper: Role, arrival: Int) -
   entry.who == helper and can_guess(entries, entry, arrival)
 }
 
+spec fn helpers_guessed(entries: [Entry], arrival: Int) -> Int {
+  Role.all.count(role => entries.any(entry => gives_away(entries, entry, role, arrival)))
+}
+
 fn he_told_her(entry: Entry, arrival: Int) -> Bool {
   :helped(kindness) = entry.what else return false
   kindness.mercy.account is not none and entry.minute < arrival
@@ -64,28 +73,39 @@ fn clue_reached_her(entries: [Entry], entry: Entry, arrival: Int) -> Bool {
 
 // `arrival` is the first minute that he spends in her room.
 pub fn share(pieces: Pieces, entries: [Entry], arrival: Int) -> Sharing {
+  // A fruit is refused just when it hasn't a piece for each helper she can guess, and two over.
+  claim fails == (pieces < helpers_guessed(entries, arrival) + 2)
+  claim if fails TooFewPieces { needed } { needed == helpers_guessed(entries, arrival) + 2 }
+  claim if pieces >= 14 { succeeds }
+
   // Every thank-you answers something that its receiver really did, and that she could guess.
-  claim every saucer in result.saucers {
-    saucer.entry < entries.size
-      and gives_away(entries, entries[saucer.entry], saucer.helper, arrival)
+  claim if succeeds {
+    every saucer in result.saucers {
+      saucer.entry < entries.size
+        and gives_away(entries, entries[saucer.entry], saucer.helper, arrival)
+    }
   }
 
   // If she can guess several of one person's kindnesses, it's for the last.
-  claim every saucer in result.saucers {
-    every later in saucer.entry + 1..entries.size {
-      not gives_away(entries, entries[later], saucer.helper, arrival)
+  claim if succeeds {
+    every saucer in result.saucers {
+      every later in saucer.entry + 1..entries.size {
+        not gives_away(entries, entries[later], saucer.helper, arrival)
+      }
     }
   }
 
   // Each helper she can guess gets one saucer, and nobody else gets any.
-  claim every role: Role {
-    result.saucers.count(saucer => saucer.helper == role)
-      == if entries.any(entry => gives_away(entries, entry, role, arrival)) { 1 } else { 0 }
+  claim if succeeds {
+    every role: Role {
+      result.saucers.count(saucer => saucer.helper == role)
+        == if entries.any(entry => gives_away(entries, entry, role, arrival)) { 1 } else { 0 }
+    }
   }
 
   // No piece is lost or made up, and there's always enough for two.
-  claim result.kept + result.saucers.size == pieces
-  claim result.kept >= 2
+  claim if succeeds { result.kept + result.saucers.size == pieces }
+  claim if succeeds { result.kept >= 2 }
 
   var saucers = List<Saucer>()
   for done, helper in Role.all {
@@ -102,6 +122,8 @@ pub fn share(pieces: Pieces, entries: [Entry], arrival: Int) -> Sharing {
     if latest is some(entry) { saucers.push(Saucer { helper, entry }) }
   }
 
+  needed = saucers.size + fewest_kept
+  if pieces < needed { fail TooFewPieces { needed } }
   Sharing { kept: pieces - saucers.size, saucers }
 }
 

@@ -31,8 +31,20 @@ test "she thanks those she can guess, once each, for the last thing she can gues
 
 test "with nobody to thank, they keep it all" { expect share(15, [], arrival).kept == 15 }
 
-test "the smallest fruit leaves two pieces when everybody helped" {
+test "the smallest fruit that a seed picks leaves two pieces when everybody helped" {
   expect share(14, Role.all.map(role => deed(role, true)), arrival).kept == 2
+}
+
+test "a fruit is shared if that leaves two pieces, and refused if it has one fewer" {
+  helpers = each(7..=12)
+  entries = Role.all[..helpers].map(role => deed(role, true))
+  sharing = share(helpers + 2, entries, arrival)
+  expect sharing.saucers.size == helpers and sharing.kept == 2
+  expect share(helpers + 1, entries, arrival) fails TooFewPieces { .. }
+}
+
+test "a refusal says how many pieces would do" {
+  expect share(8, Role.all.map(role => deed(role, true)), arrival) fails TooFewPieces { needed: 14 }
 }
 
 fn guessable(who: Role, minute: Int, source: Source, account: Text?, cause: Size? = none) -> Entry {
