@@ -79,3 +79,54 @@ test "the ticket's saucers and halves have these hover texts" {
     and hovers(8).has("Half for Effie, from Wendell")
   expect hovers(1).has("Saucer for Lucia, for 7:07")
 }
+
+// A piece's outline as figures.html has it, and the points that steer its four curves.
+const piece_path = "M-2-17c10-1 13 9 11 19s-6 16-11 15-5-8-5-15-4-18 5-19z"
+const piece_xs = [-2, 8, 11, 9, 7, 3, -2, -7, -7, -7, -7, -11, -2]
+const piece_ys = [-17, -18, -8, 2, 12, 18, 17, 16, 9, 2, -5, -16, -17]
+
+fn along_curve(points: [Int], t: F64) -> F64 {
+  [a, b, c, d, ..] = points else panic("a curve has four points")
+  u = 1.0 - t
+  F64(a) * u * u * u + 3.0 * t * u * (F64(b) * u + F64(c) * t) + F64(d) * t * t * t
+}
+
+// Points less than a pixel apart around each piece, on a plate that's drawn around (0, 0).
+fn outlines(plate: Str) -> List<List<(F64, F64)>> {
+  plate.split_text("rotate(").list()[1..].map(turned => {
+    degrees = turned.cut_text(" 0 0)").0.to_float() else panic("it's turned about the middle")
+    (sin, cos) = (degrees.to_radians().sin(), degrees.to_radians().cos())
+    [at] = placed(turned, "piece") else panic("each piece is turned by itself")
+    List.filled_by(4 * 40, step => {
+      (first, t) = (step / 40 * 3, F64(step % 40) / 40.0)
+      x = F64(at.x) + along_curve(piece_xs[first..], t)
+      y = F64(at.y) + along_curve(piece_ys[first..], t)
+      (x * cos - y * sin, x * sin + y * cos)
+    })
+  })
+}
+
+fn is_within(distance: F64, a: (F64, F64), b: (F64, F64)) -> Bool {
+  (across, down) = (a.0 - b.0, a.1 - b.1)
+  across * across + down * down < distance * distance
+}
+
+test "however many pieces lie on the plate, they're inside its rim and don't touch" {
+  (rim, stroke) = (92.0, 1.2)
+  expect ink.figures.xml().contains(piece_path)
+  expect ink.figures.xml().contains("<circle r=\"{rim}\" stroke-width=\"{stroke}\"")
+
+  kept = each(2..=24)
+  people = evening.draw_setup(0).cast
+  watch = Watch { start: 0 }
+  portions = Portions { entries: [], people, watch, saucers: [], halves: [], kept }
+  plate = portions.plate(Point { x: 0, y: 0 }).xml()
+  pieces = outlines(plate)
+  expect pieces.size == kept and placed(plate, "plate") == [Point { x: 0, y: 0 }]
+  for index, piece in pieces {
+    expect piece.all(point => is_within(rim - stroke, point, (0.0, 0.0)))
+    for other in pieces[..index] {
+      expect not piece.any(a => other.any(b => is_within(stroke, a, b)))
+    }
+  }
+}
