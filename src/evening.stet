@@ -123,7 +123,10 @@ type Simulation {
   claim smelled_truly(@setup.cast, @diary.entries, @minutes)
   claim nobody_missed_it(@setup.cast, @diary.entries, @minutes)
 
-pub fn draw_setup(seed: Seed) -> Setup {
+pub fn draw_setup(seed: Seed, pieces: Pieces? = none) -> Setup {
+  // Left to himself he buys a big one, with a piece for everyone in the cast and two over.
+  claim if pieces is some(asked) { result.pieces == asked } else { result.pieces >= 14 }
+
   people = cast.draw(seeds.stream(seed, :cast))
   var rng = seeds.stream(seed, :route)
   Setup {
@@ -131,7 +134,7 @@ pub fn draw_setup(seed: Seed) -> Setup {
     route: route.plan(edit rng),
     plot: plot.for_cast(people),
     ripeness: rng.between(6000, ripest),
-    pieces: rng.between(14, 19),
+    pieces: pieces else rng.between(14, 19),
   }
 }
 

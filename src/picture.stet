@@ -7,13 +7,14 @@ import ./picture/cutaways
 import ./picture/fruit { Portions }
 import ./picture/ink { Point, Rect, Section, Style }
 import ./picture/key
+import ./saucers { Pieces }
 import ./seeds { Seed }
 import ./story
 import ./story/narrator { Narrator }
 
 // Returns an SVG file.
-pub fn draw(seed: Seed) -> Text uses nothing {
-  setup = evening.draw_setup(seed)
+pub fn draw(seed: Seed, pieces: Pieces? = none) -> Text uses nothing {
+  setup = evening.draw_setup(seed, pieces)
   night = evening.run(setup, seeds.stream(seed, :evening))
   watch = Narrator.new(setup.cast, night, seeds.stream(seed, :narrator)).watch
   portions = Portions.new(setup, night, watch)

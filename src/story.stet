@@ -3,6 +3,7 @@ import ./cast { Cast }
 import ./evening
 import ./page { Page }
 import ./route { Scene }
+import ./saucers { Pieces }
 import ./seeds { Seed }
 import ./story/chapters
 import ./story/husband { Husband }
@@ -31,8 +32,8 @@ fn open_chapter(edit sheet: Page, number: Int, name: Str, account: [Text]) {
   sheet.label("What happened")
 }
 
-pub fn write(seed: Seed) -> Text uses nothing {
-  setup = evening.draw_setup(seed)
+pub fn write(seed: Seed, pieces: Pieces? = none) -> Text uses nothing {
+  setup = evening.draw_setup(seed, pieces)
   night = evening.run(setup, seeds.stream(seed, :evening))
   var teller = Narrator.new(setup.cast, night, seeds.stream(seed, :narrator))
   var old_man = Husband.new(setup.cast, setup.route.elevator_stop, seeds.stream(seed, :husband))

@@ -6,6 +6,7 @@ import ./evening { Evening, Setup }
 import ./hotel { Place }
 import ./mercies { every_mercy }
 import ./reading { his_paragraphs, paragraphs, position, time_after, told }
+import ./saucers { TooFewPieces }
 
 test "every kindness is told once, in order, after how its doer found out" (seed: Seed) {
   (story, setup, night) = told(seed)
@@ -86,6 +87,24 @@ test "each note that she writes is for something that the story has told" (seed:
   expect setup.pieces - thanked.size >= 2
   expect story.contains("That left {page.spelled(setup.pieces - thanked.size)} pieces")
 }
+
+test "the number of pieces changes two words, unless it's too few" (seed: Seed, pieces: Pieces) {
+  (usual, setup, _) = told(seed)
+  given = usual.count("* For ")
+  if pieces - given < 2 {
+    expect write(seed, pieces) fails TooFewPieces { .. }
+    return
+  }
+
+  story = write(seed, pieces)
+  expect story.cut_text("THE SAUCERS").0 == write(seed).cut_text("THE SAUCERS").0
+  expect story.words().list().join(" ")
+    == usual
+      .replace(counted("there were", setup.pieces), counted("there were", pieces))
+      .replace(counted("That left", setup.pieces - given), counted("That left", pieces - given))
+}
+
+fn counted(lead: Str, pieces: Int) -> Text { "{lead} {page.spelled(pieces)} pieces" }
 
 test "a guess from his account is printed only if the account is" (seed: Seed) {
   (story, _, night) = told(seed)

@@ -1,8 +1,11 @@
 // These compare the finished picture with the printed story's last chapter.
+import codec
+import sha256
 import /src/looking { hovers, number, placed, texts, things, words }
 import /src/page
 import /src/picture
 import /src/reading { paragraphs, told }
+import /src/saucers { Pieces, TooFewPieces }
 import /src/seeds { Seed }
 
 // The hover texts that the story's notes call for.
@@ -64,6 +67,33 @@ test "the plate has as many pieces as the story says were left" (seed: Seed) {
   count = placed(plate.markup, "piece").size
   expect plate.hover == "{count} pieces kept"
   expect told(seed).0.contains("That left {page.spelled(count)} pieces")
+}
+
+// The markup of the couple's plate, and of everything else.
+fn plate_and_rest(svg: Str) -> (Text, Text) {
+  title_end = svg.find_bytes(" pieces kept</title>") else panic("there's a plate")
+  start = svg[..title_end].find_last('<') else panic("a title has a start")
+  (plate, some(after)) = svg[start..].cut_text("</g>\n") else panic("the plate has an end")
+  (plate, "{svg[..start]}{after}")
+}
+
+test "the number of pieces changes only the plate, which adds up" (seed: Seed, pieces: Pieces) {
+  kept = pieces - hovers(seed).count(hover => hover.starts_with("Saucer for "))
+  if kept < 2 {
+    expect picture.draw(seed, pieces) fails TooFewPieces { .. }
+    return
+  }
+
+  (plate, rest) = plate_and_rest(picture.draw(seed, pieces))
+  expect rest == plate_and_rest(picture.draw(seed)).1
+  expect plate.starts_with("<title>{kept} pieces kept<") and placed(plate, "piece").size == kept
+  expect texts(plate).map(text => words(text)) == ["{kept} pieces kept for the two of them"]
+}
+
+// If you change the picture on purpose, look at seed 1348 again, and then change the hash.
+test "a picture with the seed's own number of pieces is kept byte for byte" {
+  expect codec.hex(sha256.sha256(picture.draw(1348)))
+    == "0496f6554dcb0296ce10a72a4f17eb29ebd6189f00f50bb80b9dd1d24cc58fe9"
 }
 
 test "the ticket's evenings have these saucers, halves and pieces" {
