@@ -1,14 +1,16 @@
-// durian [--seed N] [-o FILE] [--picture FILE]
+// durian [--seed N] [--pieces N] [-o FILE] [--picture FILE]
 import cli
 import file_details
 import io
 import ./picture
+import ./saucers { Pieces }
 import ./seeds { Seed }
 import ./story
 
 // Writes the story of an old man sneaking a durian up to his wife.
 data Options {
   seed: Seed?,         // which evening to tell (a new one if left out)
+  pieces: Pieces?,     // pieces in the fruit, 8 to 24 (at least the saucers and two more)
   out: cli.File?,      // save the story here, and don't print it
   picture: cli.File?,  // also save the evening here, as an SVG picture
 }
@@ -26,6 +28,13 @@ fn is_one_file(first: Path, second: Path) -> Bool {
   io.is_same_file(a, b) or (io.is_within(a, b) and io.is_within(b, a))
 }
 
+// The story, and the picture if there's to be one.
+fn compose(seed: Seed, options: Options) -> (Text, Text?) {
+  text = story.write(seed, options.pieces)
+  if options.picture is none { return (text, none) }
+  (text, picture.draw(seed, options.pieces))
+}
+
 fn main() -> u8 {
   options = cli.read<Options>("durian") catch e { return cli.report(e) }
   if options.picture is some(plate) and options.out is some(out) {
@@ -37,13 +46,19 @@ fn main() -> u8 {
   }
 
   seed = options.seed else Seed(Random.below(fresh_seeds))
-  if options.picture is some(plate) {
-    io.save_or_print(plate.path(), add => add(picture.draw(seed))) catch e {
-      return io.report(1, "durian: {e}")
-    }
+  (text, drawing) = compose(seed, options) catch e {
+    return cli.report(
+      cli.invalid(
+        "durian",
+        "--pieces must be at least {e.needed} for this seed, to fill the saucers and keep two",
+      )
+    )
   }
 
-  text = story.write(seed)
+  if options.picture is some(plate) and drawing is some(svg) {
+    io.save_or_print(plate.path(), add => add(svg)) catch e { return io.report(1, "durian: {e}") }
+  }
+
   io.save_or_print(options.out?.path(), add => add(text)) catch e {
     return io.report(1, "durian: {e}")
   }

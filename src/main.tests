@@ -1,5 +1,6 @@
 // These tests run the real main on a simulated machine.
 import server/scenarios { CommandResult, check_all_or_nothing, read_file, run_command }
+import ./looking { placed }
 
 fn with_tool(scene: fn()) {
   scenarios.run(main, autostart: false, files: [("old.txt", "an older story\n")], scene)
@@ -90,4 +91,82 @@ test "one file for both is refused, whether or not it's there" with scenarios {
 
 test "whatever fails, the file holds the old picture or all of the new one" with scenarios {
   with_tool(() => check_all_or_nothing("--seed 7 --picture old.txt"))
+}
+
+// The story and the picture that these options save.
+fn saved_by(options: Str) -> (Text, Text) {
+  expect run_command("{options} --picture evening.svg --out story.txt") == CommandResult {}
+  text = read_file("story.txt") else panic("the story is saved")
+  svg = read_file("evening.svg") else panic("the picture is saved")
+  (text, svg)
+}
+
+fn pieces_on_plate(svg: Str) -> Int {
+  placed(svg.cut_text(" pieces kept</title>").1 else panic("there's a plate"), "piece").size
+}
+
+test "seed 8 with ten pieces leaves four, and is otherwise the same" with scenarios {
+  with_tool(() => {
+    (text, svg) = saved_by("--seed 8 --pieces 10")
+    usual = story.write(8).words().list().join(" ")
+    expect text.contains("there were ten pieces") and text.contains("That left four pieces")
+    expect text.words().list().join(" ")
+      == usual.replace("fourteen pieces", "ten pieces").replace("eight pieces", "four pieces")
+
+    expect svg.count("<title>Saucer for ") == 6 and svg.count("<title>Half for ") == 3
+    expect svg.contains("<title>4 pieces kept<") and pieces_on_plate(svg) == 4
+  })
+}
+
+test "asking for the seed's own number changes nothing" with scenarios {
+  with_tool(() => {
+    expect saved_by("--seed 8 --pieces 14") == saved_by("--seed 8")
+  })
+}
+
+test "seed 1348 can have the most pieces, or the fewest" with scenarios {
+  with_tool(() => {
+    (most, svg) = saved_by("--seed 1348 --pieces 24")
+    expect most.contains("there were twenty-four pieces")
+    expect most.contains("That left twenty pieces")
+    expect svg.count("<title>Saucer for ") == 4
+    expect svg.contains("<title>20 pieces kept<") and pieces_on_plate(svg) == 20
+
+    expect run_command("--pieces 8 --seed 1348 --out story.txt") == CommandResult {}
+    fewest = read_file("story.txt") else panic("the story is saved")
+    expect fewest.contains("there were eight pieces") and fewest.contains("That left four pieces")
+  })
+}
+
+// What's said of these options, which have to be refused with nothing printed or saved.
+fn refusal_of(options: Str) -> Text {
+  result = run_command("{options} {each("--picture evening.svg", "")} {each("--out old.txt", "")}")
+  expect result.exit_code == 2 and result.stdout == ""
+  expect read_file("old.txt") == "an older story\n" and read_file("evening.svg") is none
+  result.stderr
+}
+
+test "anything but a whole number of pieces from 8 to 24 is refused" with scenarios {
+  with_tool(() => {
+    pieces = each("7", "25", "ten", "0", "-8", "10.5", "18446744073709551626")
+    expect refusal_of("--seed 1348 --pieces {pieces}").contains("--pieces")
+  })
+}
+
+test "too few pieces for the seed are refused, with the number that would do" with scenarios {
+  with_tool(() => {
+    (seed, pieces, needed) = each((55, 8, 9), (32, 8, 12), (32, 10, 12), (32, 11, 12))
+    expect refusal_of("--seed {seed} --pieces {pieces}")
+      .contains("--pieces must be at least {needed} for this seed")
+
+    (text, svg) = saved_by("--seed {seed} --pieces {needed}")
+    expect text.contains("That left two pieces") and pieces_on_plate(svg) == 2
+  })
+}
+
+test "the help gives --pieces and its range" with scenarios {
+  with_tool(() => {
+    help = run_command("--help").stdout
+    expect help.contains("--pieces N") and help.contains("8 to 24")
+  })
 }

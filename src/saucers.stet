@@ -2,7 +2,7 @@
 import ./cast { Role }
 import ./diary { Entry }
 
-pub type Pieces = Int where 8 <= it <= 24
+pub type Pieces = Int where 8 <= it <= 24, "must be from 8 to 24"
 
 // A whole piece each for the couple.
 const fewest_kept = 2
