@@ -3,7 +3,7 @@ import cli
 import file_details
 import io
 import ./picture
-import ./saucers { Pieces }
+import ./saucers { Pieces, TooFewPieces }
 import ./seeds { Seed }
 import ./story
 
@@ -35,6 +35,17 @@ fn compose(seed: Seed, options: Options) -> (Text, Text?) {
   (text, picture.draw(seed, options.pieces))
 }
 
+// With no seed, it tries new evenings until the fruit is enough for one. Even the smallest fruit is
+// enough for about one in nine.
+fn choose_and_compose(options: Options) -> (Text, Text?) {
+  claim if options.seed is none { succeeds }
+
+  if options.seed is some(seed) { return compose(seed, options) }
+  loop {
+    return compose(Seed(Random.below(fresh_seeds)), options) catch TooFewPieces(_) { continue }
+  }
+}
+
 fn main() -> u8 {
   options = cli.read<Options>("durian") catch e { return cli.report(e) }
   if options.picture is some(plate) and options.out is some(out) {
@@ -45,8 +56,7 @@ fn main() -> u8 {
     }
   }
 
-  seed = options.seed else Seed(Random.below(fresh_seeds))
-  (text, drawing) = compose(seed, options) catch e {
+  (text, drawing) = choose_and_compose(options) catch e {
     return cli.report(
       cli.invalid(
         "durian",

@@ -138,6 +138,20 @@ test "seed 1348 can have the most pieces, or the fewest" with scenarios {
   })
 }
 
+test "with no seed, any number of pieces gets an evening that it's enough for" with scenarios {
+  with_tool(() => {
+    (pieces, word) = each((8, "eight"), (9, "nine"), (11, "eleven"), (21, "twenty-one"))
+    for _ in 0..3 {
+      (text, svg) = saved_by("--pieces {pieces}")
+      expect text.contains("there were {word} pieces") and pieces_on_plate(svg) >= 2
+      expect svg.count("<title>Saucer for ") + pieces_on_plate(svg) == pieces
+
+      seed = text.words().last() else panic("it ends with its seed")
+      expect saved_by("--pieces {pieces} --seed {seed.trim_suffix(".)")}") == (text, svg)
+    }
+  })
+}
+
 // What's said of these options, which have to be refused with nothing printed or saved.
 fn refusal_of(options: Str) -> Text {
   result = run_command("{options} {each("--picture evening.svg", "")} {each("--out old.txt", "")}")
