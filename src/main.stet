@@ -47,6 +47,9 @@ fn choose_and_compose(options: Options) -> (Text, Text?) {
 }
 
 fn main() -> u8 {
+  // Nothing is saved, and no story is printed, unless the fruit was enough.
+  claim before io.save_or_print(_, _) { choose_and_compose returned _ }
+
   options = cli.read<Options>("durian") catch e { return cli.report(e) }
   if options.picture is some(plate) and options.out is some(out) {
     // A path that can't be followed can't be saved to either, and that's reported in its turn.

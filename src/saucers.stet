@@ -115,6 +115,10 @@ pub fn share(pieces: Pieces, entries: [Entry], arrival: Int) -> Sharing {
         == if Int(role) < done and is_guessed { 1 } else { 0 }
     }
 
+    invariant saucers.size == Role.all[..done].count(
+      role => entries.any(entry => gives_away(entries, entry, role, arrival))
+    )
+
     latest = entries.find_last_where(entry => {
       entry.who == helper and clue_reached_her(entries, entry, arrival)
     })
