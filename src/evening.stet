@@ -322,9 +322,6 @@ fn Simulation.messenger(self, role: Role, cause: Size?) -> Role? {
   culprit = cause.map(index => @diary.entries[index].who)
   place = @diary.place_of(role)
   knowing = Role.all.filter(other => other.is_staff and @diary.knows(other))
-  prove every other: Role {
-    if other.is_staff and @diary.knows(other) { knowing.has(other) }
-  }
 
   able = knowing.filter(other => culprit == other or not @is_tied_up(other))
   prove if able.is_empty() {
