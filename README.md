@@ -14,9 +14,27 @@ can also draw the evening, as a plate to print and hand over with the story.
     tmp/main                              # prints a new evening, with its seed on the last line
     tmp/main --seed 7                     # the same seed always writes the same story
     tmp/main --seed 30 --out evening.txt  # saves it
+    tmp/main --pieces 12                  # his durian has as many pieces as yours
 
 A seed is a whole number from 0 to 2^64 - 1. The exit code is 1 if a file can't be saved, and 2 for a
 wrong option, or if `--picture` and `--out` name the same file.
+
+## As many pieces as your own durian
+`--pieces N` says how many pieces they find, from 8 to 24. Without it, the seed picks 14 to 19. It changes
+the last chapter's two numbers and the couple's plate in the picture, and nothing else.
+
+Every helper she can guess still gets a saucer, and the couple still keep two pieces. So a number that's too
+few for your seed is a wrong option:
+
+    $ tmp/main --seed 55 --pieces 8
+    durian: --pieces must be at least 9 for this seed, to fill the saucers and keep two (see --help)
+    $ tmp/main --seed 55 --pieces 9 | grep -o -e 'there were .* pieces' -e 'That left .* pieces'
+    there were nine pieces
+    That left two pieces
+
+Eight pieces are enough for about one seed in nine, and twelve for all of the first 300,000. Leave out
+`--seed`, and you get a new evening that your number is enough for. To tell it again, give the seed on its
+last line and the same `--pieces`.
 
 ## The picture
 `--picture FILE` also saves the evening as an SVG picture, which a browser can show or print. It has:
@@ -57,7 +75,11 @@ drawing it, is only tested.
   hear, see or feel in her room is taken on trust. That a guess's words fit its source is only tested.
 - A half goes from someone with a saucer to someone without, who cleared up after them, and nobody gives or
   gets two. Such a helper goes without only if the other has shared with someone else.
-- No piece is lost, and at least two are kept back.
+- No piece is lost, and at least two are kept back. The sharing refuses a fruit just when it hasn't a piece
+  for each helper she can guess and two over, and gives that number. It never refuses fourteen or more.
+- The fruit has as many pieces as were asked for, or else at least fourteen. Passing `--pieces` on to the
+  story and the picture is only tested.
+- With no seed, a fruit is never refused as too small. That the search for an evening ends is only tested.
 - The chapters leave no gap between his first minute and his arrival. The accounts that are picked for
   some minutes are just those of the deeds done in them. His paragraph has all that it's given, and ends
   with a boast. That each chapter passes him its own accounts is only tested.
@@ -91,6 +113,8 @@ The compiler also checks that writing a story or drawing it uses no clock, file 
 - On the page, the smell's climb only rises, is never put below someone who has smelled it, and reaches
   the fourth floor in the first chapter by whose end she knows.
 - A seed repeats its story, seeds differ, and every mercy turns up on some evening.
+- `--pieces` changes only two words of the story, and the plate. The saucers and the plate add up to it, and
+  up to 24 pieces lie inside the rim without touching. A number that's refused prints no story and saves no file.
 - Whatever fails while saving, the file holds the old story or all of the new one, and the same goes
   for the picture. Two names for one file are refused, links included.
 - Read back from the SVG, each finding-out, kindness and arrow is there once, on the right line and at the
