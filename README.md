@@ -56,42 +56,55 @@ Each thing in it has hover text. Here is all that it says of the maid on one eve
 The picture is saved first. If that fails there's no story, and if the story can't be saved the picture stays.
 
 ## What's proved
-These are about the simulation's record, and what's picked from it. Putting that into words, or
-drawing it, is only tested.
+The proofs are about the simulation's record of the evening, and about each step that picks something from
+it. Three jobs are only tested, for all the rules below: handing each step the right things (such as
+`--pieces`, the minute of his arrival, or who got a saucer), putting its answer into words, and drawing it.
+
+Who knows:
 - Nobody objects or helps before the smell or a whisper has reached them. Each person finds out at most
-  once, at their post. Only staff who know whisper, and only to staff who don't.
-- A kindness is put down to the person who did it. Whoever is picked to whisper isn't stuck somewhere, unless
-  it's about their own trouble or nobody else knows. Keeping track of who is stuck is only tested.
+  once, where they began the evening.
 - Whoever smells it had enough there for their own nose in that minute, and nobody who had enough goes on
-  not knowing. That each role's nose is looked up from the right person is only tested.
-- The hotel and the street hold just as much smell as the fruit has given off. When the air moves, a place
-  only gains some by a draught from one that already had it. That the fruit gives it off where it is, that
-  the air moves at all, and that the draughts are ones a building could have, are only tested.
-- Whatever the plot, the simulation ends without a panic. The fruit goes from the street to her room by
-  neighboring places, and is there within three hours. That he plays every scene of his route is only tested.
-- Each saucer is for the last kindness of its receiver's that she could guess, and everyone she could
-  guess gets exactly one. She can guess a kindness if it has a clue, and the clue's source got to her:
-  his account of a deed before he arrived, or a duct that was still open. Anything else that she's said to
-  hear, see or feel in her room is taken on trust. That a guess's words fit its source is only tested.
-- A half goes from someone with a saucer to someone without, who cleared up after them, and nobody gives or
-  gets two. Such a helper goes without only if the other has shared with someone else.
-- No piece is lost, and at least two are kept back. The sharing refuses a fruit just when it hasn't a piece
-  for each helper she can guess and two over, and gives that number. It never refuses fourteen or more.
-- The fruit has as many pieces as were asked for, or else at least fourteen. Passing `--pieces` on to the
-  story and the picture is only tested.
-- With no seed, a fruit is never refused as too small. That the search for an evening ends is only tested.
-- The chapters leave no gap between his first minute and his arrival. The accounts that are picked for
-  some minutes are just those of the deeds done in them. His paragraph has all that it's given, and ends
-  with a boast. That each chapter passes him its own accounts is only tested.
-- The duct that's picked for a chapter's report is higher than the last one picked, and is never below
-  anyone who has smelled it by that minute. The fourth-floor duct is picked for the first report that's
-  made once she has smelled it, and for no other. That each chapter asks about its own last minute, and
-  prints the duct that was picked, is only tested.
-- What made a kindness necessary is a kindness or an objection from an earlier minute.
-- The lines that are picked for the chart are one for each finding-out, the earliest first and then by name.
-  Whoever helps, objects or whispers has one that has begun by then.
-- The boxes that are picked for a line's captions stay in that line's band, and don't overlap. That room is
-  always found, and that the words fit their boxes, are only tested.
+  not knowing. That each person is given the right nose is only tested.
+- Only staff who know whisper, and only to staff who don't. Someone who is stuck, like the doorman caught on
+  his screw, is picked to whisper only about a trouble that they caused, or if all the staff who know are
+  stuck. Keeping track of who is stuck is only tested.
+- A kindness is put down to the person who did it. If it's given a cause, that's a kindness or an objection
+  from an earlier minute. That it's the right cause is only tested.
+
+The fruit and its smell:
+- The simulation always ends, and never crashes. The fruit goes from the street to her room without skipping
+  a place, and is there within three hours. That he plays every scene of his route is only tested.
+- The hotel and the street hold just as much smell as the fruit has given off. Moving air brings smell to a
+  place only by a draught from one that already had some. That the smell starts where the fruit is, that the
+  air moves at all, and that the draughts are ones a building could have, are only tested.
+
+The saucers:
+- Everyone she can guess gets exactly one saucer, for the last of their kindnesses that she can guess, and
+  nobody else gets one.
+- She can guess a kindness only by a clue. A clue from his account needs a deed that he noticed before he
+  arrived, and one from the duct needs the duct to be still open. Anything else that she's said to hear, see
+  or feel in her room is taken on trust.
+- Someone with a saucer gives half to a helper who cleared up after them and has none. Nobody gives or gets
+  two halves, so such a helper goes without only if that half went to someone else.
+- The fruit has as many pieces as were asked for, or else at least fourteen. The saucers and the kept pieces
+  add up to that number, and at least two are kept.
+- A fruit is too small only if it can't fill the saucers and leave two. It's then refused, with the number that
+  would do. Fourteen pieces are always enough.
+- With no seed, a fruit is never refused, because the program tries another evening. That it finds one in the
+  end is only tested.
+
+The story:
+- Every minute from his first to his arrival is in a chapter. That none is in two is only tested.
+- In each chapter of his way up, he tells of just the deeds that he noticed in its minutes, and ends with a boast.
+- Each duct that a report names is higher than the last, and is never below anyone who has smelled it by then.
+  The fourth-floor duct is named in the first report once she has smelled it, and in no other. Which rooms a
+  report names is only tested.
+
+The picture:
+- The chart has one line for each person who found out, the earliest first and then by name. Whoever helps,
+  objects or whispers has a line that has begun by then.
+- The spaces for a line's captions stay in that line's strip of the chart, and don't overlap. That space is
+  always found, and that the words fit in it, are only tested.
 
 The compiler also checks that writing a story or drawing it uses no clock, file or chance other than its seed.
 
@@ -105,7 +118,7 @@ The compiler also checks that writing a story or drawing it uses no clock, file 
 - Nobody who had only a whisper is given a memory or a deed that needs a nose, and he reports a smell from
   elsewhere only if the air could bring it to him. Both tests go by a list of words.
 - Her notes are for deeds that the story has told, and a guess from his account is printed only if the
-  account is. The halves on the page are those that were picked.
+  account is. A guess's words fit its clue. The halves on the page are those that were picked.
 - He never finds out, as far as a test can tell. No deed that he notices names the fruit aloud, though a
   whisper in the same room may. His paragraphs hold none of the truth, and each sentence of his with a word
   of knowing, smelling or kindness is on a list in src/story/husband.tests. A line that gave it away in
