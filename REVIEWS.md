@@ -29,3 +29,46 @@ For the owner to decide:
 
 I also tried the gaps that README.md and NOTES.md name: a sound that carries four floors (seed 55), a guest
 who goes home by tram (seed 0), and an arrow that grazes another mark (seed 12). None would hurt a reader.
+
+## 2027-01-07, at b855852: one bug, in printing the picture
+
+I looked where the review above didn't:
+- Printing the picture from Chromium, on four sizes of page and at four scales.
+- Seeds 0 to 999,999, which are all that the program picks for itself, each written up and drawn. None fails.
+  In each, the story's kindnesses have the picture's times, no report names a room twice, the fourth-floor duct
+  is named once, and nobody who "said nothing" whispered, objected or helped.
+- Chromium's pointer on 200 pictures. Every hover text can be reached. 1,000 pictures of 64-bit seeds parse as XML.
+- 600 runs sent a signal at a random moment, and a save cut short by a limit on file size. Each file was whole, old
+  or new. Also `-`, 255-byte and non-UTF-8 names, `..` after a link, file modes, and appending to /dev/stdout.
+- The places where separately drawn lines meet, in 3,000 stories.
+
+### Bug: a browser prints the picture on two sheets, with its right third missing
+Input (seeds 4, 55 and 4242 do the same):
+
+    tmp/main --seed 8 --picture evening.svg --out story.txt
+    chromium --headless --no-sandbox --print-to-pdf=evening.pdf evening.svg
+
+The right answer is the whole picture on one sheet. README.md calls it "a plate to print and hand over with the
+story", "which a browser can show or print", and its ticket (d85dc18) asks for "one handsome plate to print".
+
+What Chromium 156 prints, at its default settings, is two Letter pages with only the left 1,112 of the picture's
+1,600 pixels. The rest is on neither page:
+- The title reads "Nobody Noticed the Duria".
+- Cutaways 4 (Waiting) and 8 (their room) are gone, and 3 and 7 are cut through.
+- The chart stops at about 6:46, so his arrival and the hearts at 6:51 and 6:52 are gone. The page break also
+  runs through its arrows.
+- Every saucer and half is gone, and so is the couple's plate.
+
+A4 keeps 1,080 pixels, Letter in landscape 1,472 (on three pages), and A3 1,572 (on two). Setting the scale to 35%
+by hand gave one whole page, and 40% didn't. I had no other browser to try.
+
+### For the owner to decide
+1. **An introduction can part a deed from what it refers to.** In seed 8 the manager asks "whether anyone else had
+   seen this cat". Effie's introduction and memory come next, and only then, in a new paragraph, "Effie had. It
+   was orange". That's about one story in 27, and it's hard to follow aloud. "Goran fished it out" (seed 0) and
+   "Imelda cut him loose" (seed 29) are milder. I didn't count it as a bug, since nothing false is said.
+2. **More lines that disagree in small things,** which NOTES.md allows. The elevator will be inspected once he has
+   "quite finished with it", when he's already in their room (seed 93). The cook has the smell described after
+   smelling it (seed 19). Someone who got only a half "washed the saucer" (seed 20).
+3. **Her figure in the cutaways has no hover text,** though README.md says that each thing has. The ticket gave
+   no words for her, and her room has its own.
