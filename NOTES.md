@@ -1,10 +1,7 @@
 # Notes
 
 ## Open questions about the spec
-- What should happen when `--pieces` is too few for the evening that `--seed` names? Seed 55 has seven
-  saucers, so eight pieces would leave the couple one. The ticket allows 8 to 24, but doesn't lift rule 3 or
-  rule 4, so for now that's "a number that can't be used", and is refused. Eight pieces are enough for about
-  12% of seeds, nine for 37%, ten for 74% and eleven for 96%. To tell the others, one of those rules has to give.
+None.
 
 ## Rules that must always hold
 1. Nobody reacts before the smell or a whisper has reached them, and nobody whispers what they don't know.
