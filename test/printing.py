@@ -2,6 +2,12 @@
 # Has Chromium print the picture, and reads from the PDF where on the paper it landed.
 import base64, json, os, re, shutil, signal, subprocess, sys, zlib
 
+PAPERS = {"Letter": (8.5, 11), "A4": (8.27, 11.69), "A3": (11.69, 16.54)}  # In inches.
+MARGIN = 29  # In points. Chromium leaves about a centimeter.
+
+# The ticket's, and then the shortest picture and the tallest in the first 20,000.
+SEEDS = [8, 11595, 4051]
+
 
 class Chromium:
     """One headless tab, driven over the DevTools pipe."""
@@ -28,7 +34,7 @@ class Chromium:
                 return reply["result"]
 
     def evaluate(self, expression):
-        reply = self.call("Runtime.evaluate", expression=expression, returnByValue=True, awaitPromise=True)
+        reply = self.call("Runtime.evaluate", expression=expression, returnByValue=True)
         return reply["result"].get("value")
 
     def open(self, path):
@@ -76,9 +82,35 @@ def check_print(browser, name, width, height, **settings):
     sheets = len(re.findall(rb"/Type /Page\b", pdf))
     assert sheets == 1, f"{name} takes {sheets} sheets"
 
-    (left, bottom, right, top), clip, _ = placed(pdf, width, height)
+    (left, bottom, right, top), clip, paper = placed(pdf, width, height)
     spare = [left - clip[0], bottom - clip[1], clip[2] - right, clip[3] - top]
     assert min(spare) > -0.01, f"{name} is cut off: {spare}"
+
+    across, down = (right - left) / width, (top - bottom) / height
+    assert abs(across / down - 1) < 0.001, f"{name} is out of proportion"
+    fitting = min((paper[0] - 2 * MARGIN) / width, (paper[1] - 2 * MARGIN) / height)
+    assert down >= fitting, f"{name} could be larger"
+    if settings:
+        assert (paper[0] > paper[1]) == settings["landscape"], f"{name} is the wrong way up"
+        assert abs(min(paper) - 72 * settings["paperWidth"]) < 1, f"{name} is on other paper"
+
+
+def check_seed(browser, seed):
+    path = f"{seed}.svg"
+    subprocess.run([os.environ["PROGRAM"], "--seed", str(seed), "--picture", path, "--out", "story.txt"], check=True)
+    browser.open(path)
+
+    # On screen it has its own size, whatever the window's.
+    width, height = 1600, browser.evaluate("document.documentElement.viewBox.baseVal.height")
+    shown = browser.evaluate("document.documentElement.getBoundingClientRect().toJSON()")
+    assert (shown["width"], shown["height"]) == (width, height), f"seed {seed} is shown at {shown}"
+
+    check_print(browser, f"seed {seed}", width, height)
+    for paper, (short, long) in PAPERS.items():
+        for landscape in [False, True]:
+            # With preferCSSPageSize, a picture that insisted on its own paper would be caught.
+            check_print(browser, f"seed {seed} on {paper}{', sideways,' * landscape}", width, height,
+                        paperWidth=short, paperHeight=long, landscape=landscape, preferCSSPageSize=True)
 
 
 if not shutil.which("chromium"):
@@ -89,8 +121,7 @@ if not shutil.which("chromium"):
 signal.alarm(300)
 browser = Chromium()
 try:
-    subprocess.run([os.environ["PROGRAM"], "--seed", "8", "--picture", "8.svg", "--out", "story.txt"], check=True)
-    browser.open("8.svg")
-    check_print(browser, "seed 8", 1600, 2556)
+    for seed in SEEDS:
+        check_seed(browser, seed)
 finally:
     browser.close()
