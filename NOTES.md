@@ -18,8 +18,7 @@ None.
     drawn once, with the right person and time, and nothing else is.
 11. Nobody is drawn helping before the smell or a whisper has reached them, and every arrow runs forward in time.
 12. The saucers and the pieces on the plate add up to the number that the story gives.
-13. Without `--pieces`, every seed's story and picture are as they were before there was such an option. With
-    it, only the last chapter's two numbers and the picture's plate differ.
+13. With `--pieces`, only the last chapter's two numbers and the picture's plate differ from the seed's own.
 
 ## Other rules
 - "Enough kept back for two" is at least one whole piece each. Without `--pieces`, his fruit has 14 to 19:
@@ -69,6 +68,8 @@ None.
 - The pieces on the plate lie inside its rim, and none touches another.
 - At 1,600 pixels wide, no text is under 12 pixels, overlaps other text or leaves the page. The page grows
   taller on a busy evening. It's clear in gray, and needs no script and no other file.
+- On paper, "as large as fits" is inside the margins that the browser leaves. The picture doesn't choose the
+  paper, and isn't turned to suit it.
 - The picture is saved before the story, whole or not at all. If it can't be, no story is printed or saved.
   If the story then can't be saved, the picture stays.
 - `--picture` and `--out` may not name one file, by any spelling or link, whether or not it exists yet.

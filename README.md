@@ -55,6 +55,20 @@ Each thing in it has hover text. Here is all that it says of the maid on one eve
 
 The picture is saved first. If that fails there's no story, and if the story can't be saved the picture stays.
 
+### Printing it
+Open it in a browser and print. It comes out whole on one sheet, as large as fits inside the margins, with no
+scale to set. It's a tall plate with small lettering, so A3 upright is much the easiest to read. These are the
+sizes in points of the smallest lettering (the rooms' names) and of the kindnesses' captions:
+
+| Paper  | Upright     | Sideways    |
+|--------|-------------|-------------|
+| Letter | 3.5 and 4.6 | 2.6 and 3.5 |
+| A4     | 3.7 and 4.9 | 2.5 and 3.4 |
+| A3     | 5.3 and 7.1 | 3.7 and 4.9 |
+
+That's for the usual picture, 2,556 pixels tall, at Chromium's default margins. About one in seven is taller,
+and its lettering is up to about 5% smaller.
+
 ## What's proved
 The proofs are about the simulation's record of the evening, and about each step that picks something from
 it. Three jobs are only tested, for all the rules below: handing each step the right things (such as
@@ -136,6 +150,8 @@ The compiler also checks that writing a story or drawing it uses no clock, file 
   are the story's. A seed repeats its picture, and each mercy has a caption of its own.
 - No text is under 12 pixels, overlaps other text or leaves the page, in a font no wider than DejaVu Serif.
   The tests estimate its size, and slow/measure_text.sh has Chromium measure it. The shades differ in gray.
+- Chromium prints the picture whole on one sheet of Letter, A4 or A3, either way up, in proportion and as large
+  as fits. test/printing.py tries a short, a usual and a tall one. No other browser has been tried.
 
 That the lines make sense together, and that the sentences on that list are innocent, was checked by reading.
 NOTES.md names some small things in which they don't agree. How the picture looks was checked by eye. On a

@@ -51,11 +51,15 @@ fn footer(top: Int, portions: Portions) -> Section {
   Section { drawing, bottom }
 }
 
+// On paper the picture takes the size of the sheet, and its viewBox keeps it in proportion.
+const fit_to_sheet: Html = `<style>@media print { :root { width: 100vw; height: 100vh } }</style>`
+
 fn framed(drawing: Html, height: Int) -> Html {
   width = ink.page_width
   """
     <svg xmlns="http://www.w3.org/2000/svg" width="{width}" height="{height}" viewBox="0 0 {width} {height}" font-family="Georgia, 'Times New Roman', serif">
     <title>{story.main_title}</title>
+    {fit_to_sheet}
     <defs>
     {ink.figures}</defs>
     <rect width="{width}" height="{height}" fill="{ink.paper}"/>

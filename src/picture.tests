@@ -14,7 +14,7 @@ test "the same seed draws the same picture" (seed: Seed) { expect draw(seed) == 
 
 test "it needs no script and no other file" (seed: Seed) {
   svg = draw(seed)
-  expect ["<script", "<image", "<style"].all(tag => not svg.contains(tag))
+  expect ["<script", "<image", "@import"].all(tag => not svg.contains(tag))
   expect svg.count("href=") == svg.count("href=\"#") and svg.count("url(") == svg.count("url(#")
   for use in svg.split_text("href=\"#").list()[1..] {
     expect svg.count(" id=\"{use.cut('"').0}\"") == 1

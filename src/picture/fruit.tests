@@ -93,7 +93,7 @@ test "the number of pieces changes only the plate, which adds up" (seed: Seed, p
 // If you change the picture on purpose, look at seed 1348 again, and then change the hash.
 test "a picture with the seed's own number of pieces is kept byte for byte" {
   expect codec.hex(sha256.sha256(picture.draw(1348)))
-    == "0496f6554dcb0296ce10a72a4f17eb29ebd6189f00f50bb80b9dd1d24cc58fe9"
+    == "c2e75953402d0742f6031e0c3a6fdd78c63d33175d520af424d64174854adf91"
 }
 
 test "the ticket's evenings have these saucers, halves and pieces" {
