@@ -34,3 +34,21 @@ done
 "$PROGRAM" --seed 8 --picture dangling --out folder/new
 grep -q '^<svg ' new
 "$PROGRAM" --seed 8 | cmp - folder/new
+
+# Nor may the story be printed to the picture's file.
+"$PROGRAM" --seed 8 --picture evening.svg --out story.txt
+echo old > x
+ln -s x to_x
+for name in x to_x; do
+  code=0
+  "$PROGRAM" --seed 8 --picture "$name" >> x 2> error.txt || code=$?
+  [ "$code" -eq 2 ] && [ "$(cat x)" = old ] && grep -q -e --picture error.txt ||
+    { echo "--picture $name >> x wasn't refused"; exit 1; }
+done
+
+for out in "> y" "--out y > x"; do
+  rm -f x y
+  sh -c "\"\$PROGRAM\" --seed 8 --picture x $out"
+  cmp x evening.svg
+  cmp y story.txt
+done
