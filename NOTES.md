@@ -19,6 +19,7 @@ None.
 11. Nobody is drawn helping before the smell or a whisper has reached them, and every arrow runs forward in time.
 12. The saucers and the pieces on the plate add up to the number that the story gives.
 13. With `--pieces`, only the last chapter's two numbers and the picture's plate differ from the seed's own.
+14. Exit 0 means that the whole story, and any picture asked for, are where they were sent.
 
 ## Other rules
 - "Enough kept back for two" is at least one whole piece each. Without `--pieces`, his fruit has 14 to 19:
@@ -72,4 +73,5 @@ None.
   paper, and isn't turned to suit it.
 - The picture is saved before the story, whole or not at all. If it can't be, no story is printed or saved.
   If the story then can't be saved, the picture stays.
-- `--picture` and `--out` may not name one file, by any spelling or link, whether or not it exists yet.
+- `--picture` may not name the file that the story is saved or printed to, by any spelling or link, whether or
+  not it exists yet. A pipe or a device counts as a file, so `--picture /dev/stdout` needs an `--out`.

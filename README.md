@@ -17,7 +17,8 @@ can also draw the evening, as a plate to print and hand over with the story.
     tmp/main --pieces 12                  # his durian has as many pieces as yours
 
 A seed is a whole number from 0 to 2^64 - 1. The exit code is 1 if a file can't be saved, and 2 for a
-wrong option, or if `--picture` and `--out` name the same file.
+wrong option, or if `--picture` names the file that the story goes to, whether by `--out` or by `>`. Nothing
+is printed or saved then, though the shell's `>` will already have emptied its file.
 
 ## As many pieces as your own durian
 `--pieces N` says how many pieces they find, from 8 to 24. Without it, the seed picks 14 to 19. It changes
@@ -143,7 +144,8 @@ The compiler also checks that writing a story or drawing it uses no clock, file 
 - `--pieces` changes only two words of the story, and the plate. The saucers and the plate add up to it, and
   up to 24 pieces lie inside the rim without touching. A number that's refused prints no story and saves no file.
 - Whatever fails while saving, the file holds the old story or all of the new one, and the same goes
-  for the picture. Two names for one file are refused, links included.
+  for the picture. Sending both to one file is refused, by any name or link, whether the story is saved or
+  printed. Sent to two files, each arrives whole.
 - Read back from the SVG, each finding-out, kindness and arrow is there once, on the right line and at the
   right time by the printed clock. No heart comes before its line starts, and every arrow runs to the right.
 - The cutaways have the story's titles and times, and the air's shades. The saucers, halves and kept pieces

@@ -22,10 +22,13 @@ const fresh_seeds = 1_000_000
 
 // Whether both paths lead to one file, which needn't exist yet.
 fn is_one_file(first: Path, second: Path) -> Bool {
+  // This comes first, since `resolve_link` fails for a link to the file that's being printed to.
+  if io.is_same_file(first, second) { return true }
+
   // A save follows a link even if nothing is there, and `is_within` doesn't.
   a = file_details.resolve_link(first)
   b = file_details.resolve_link(second)
-  io.is_same_file(a, b) or (io.is_within(a, b) and io.is_within(b, a))
+  io.is_within(a, b) and io.is_within(b, a)
 }
 
 // The story, and the picture if there's to be one.
@@ -51,11 +54,17 @@ fn main() -> u8 {
   claim before io.save_or_print(_, _) { choose_and_compose returned _ }
 
   options = cli.read<Options>("durian") catch e { return cli.report(e) }
-  if options.picture is some(plate) and options.out is some(out) {
+  if options.picture is some(plate) {
     // A path that can't be followed can't be saved to either, and that's reported in its turn.
-    is_clash = is_one_file(plate.path(), out.path()) catch _ { false }
+    is_clash = is_one_file(plate.path(), options.out?.path() else "/dev/stdout") catch _ { false }
     if is_clash {
-      return cli.report(cli.invalid("durian", "--picture and --out name the same file"))
+      return cli.report(
+        if options.out is none {
+          cli.invalid("durian", "--picture names the file that the story is printed to")
+        } else {
+          cli.invalid("durian", "--picture and --out name the same file")
+        }
+      )
     }
   }
 
