@@ -33,6 +33,9 @@ None.
 - Lines that are drawn apart needn't agree in small things. She lets him "get to the last button" of a
   cardigan that he laid in her lap (seed 1), a hotel guest goes home by tram (seed 0), and the pianist does
   another kindness between losing the stool and sitting down (seed 1010).
+- A kindness that can be its helper's first names whom or what it means, on every evening, since their
+  introduction may come just before it. "It's the drains" is a set phrase, and stays. The doorman's and the
+  receptionist's later kindnesses always come straight after their troubles, and may point back to them.
 - Only staff whisper, and only to staff. Guests and the manager find out by their own noses.
 - Someone who found out by a whisper is never said to smell the fruit as they help.
 - Someone who is stuck, like the doorman on his screw, whispers only for help of their own, unless nobody

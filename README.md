@@ -132,6 +132,8 @@ The compiler also checks that writing a story or drawing it uses no clock, file 
 - The page agrees with the diary on how each person found out: by nose or by whisper, when, and from whom.
 - Nobody who had only a whisper is given a memory or a deed that needs a nose, and he reports a smell from
   elsewhere only if the air could bring it to him. Both tests go by a list of words.
+- A deed that can follow its doer's introduction names a person or a thing before it uses a pronoun for them.
+  The test goes by each deed's first "him", "her", "it" and "them". The rest was checked by reading.
 - Her notes are for deeds that the story has told, and a guess from his account is printed only if the
   account is. A guess's words fit its clue. The halves on the page are those that were picked.
 - He never finds out, as far as a test can tell. No deed that he notices names the fruit aloud, though a

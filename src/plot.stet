@@ -2,6 +2,8 @@
 //
 // The lines may be told in many orders, so they keep to these rules:
 // - A trouble's setup says again what caused it, since that may have been a page ago.
+// - A helper's introduction may come between the setup and the deed, so a deed names whom or what
+//   it means. story/deeds.tests lists the exceptions, and what each "it" and "them" stands for.
 // - Only a scene's own mercies say where he is. The others may happen after he has arrived.
 // - A clue's source says what its guess rests on: his account, or something that reached her room.
 // - Staff may have had only a whisper, so their deeds need no nose. The doorman and the

@@ -207,7 +207,7 @@ test "a chapter that ends in the very minute when she smells it reports her floo
 test "a story whose one duct comes at the right time is kept word for word" {
   expect_only_duct_is_the_fourth(7, "8:17")
   expect codec.hex(sha256.sha256(write(7)))
-    == "b953e21f0fd52dd64ebf04639be7504d71442a88674e263d22bd9b0704a61c66"
+    == "67d25584d031be1ede7ea5132826f3527492b96327bc75d3f7be8f308d9bbd99"
 }
 
 // The floors that a paragraph says the smell has climbed to.

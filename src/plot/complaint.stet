@@ -36,8 +36,9 @@ pub fn guest_complains(cast: Cast) -> Trouble {
         helper: :maid,
         caption: "the secret soup",
         deed: """
-          {cast.maid.name} lowered her voice and said that it was the soup. It was not on the menu.
-          It was made once a year, for a very few guests, who understood such things.
+          {cast.maid.name} lowered her voice and said that what {guest.name} had noticed was the
+          soup. It was not on the menu. It was made once a year, for a very few guests, who
+          understood such things.
           """,
         clue: Clue {
           source: :the_duct,
@@ -182,8 +183,8 @@ fn soup_ordered(cast: Cast) -> Trouble {
         helper: :cook,
         caption: "the real soup",
         deed: """
-          {cast.cook.name} had it described, stood a moment with eyes shut, and then reached for
-          onions, custard, almonds and the rind of a Stilton. It was very close.
+          {cast.cook.name} had the soup described, stood a moment with eyes shut, and then reached
+          for onions, custard, almonds and the rind of a Stilton. It was very close.
           {cast.neighbor.name} finished the bowl and said that it had been better last year.
           """,
         clue: Clue {

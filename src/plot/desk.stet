@@ -17,8 +17,8 @@ pub fn key_needed(cast: Cast) -> Trouble {
         weight: 2.0,
         deed: """
           {receptionist.name} became absorbed in her stapler. She opened it, looked down its whole
-          length, and closed it. She passed him the key to {cast.room} without raising her eyes, and
-          then, as he was still there, began stapling whatever was within reach.
+          length, and closed it. She passed the old man the key to {cast.room} without raising her
+          eyes, and then, as he was still there, began stapling whatever was within reach.
           """,
         account: """
           The girl was having trouble with her stapler and never once looked up. I could have had a
@@ -85,16 +85,17 @@ fn stapled_bills(cast: Cast) -> Trouble {
         helper: :porter,
         caption: "the thumbnail",
         deed: """
-          {cast.porter.name} took the object behind the luggage rack and drew the staples one by one
-          with his thumbnail. There were sixty-three. He gave them back to her in an envelope.
+          {cast.porter.name} took the object, all forty bills of it, behind the luggage rack and
+          drew the staples one by one with his thumbnail. There were sixty-three. He gave them back
+          to {cast.receptionist.name} in an envelope.
           """,
       },
       Mercy {
         helper: :cook,
         caption: "the oyster knife",
         deed: """
-          {cast.cook.name} came out with an oyster knife and had it open in a minute. The holes,
-          {cast.cook.he} said, could be a new kind of stationery.
+          {cast.cook.name} came out with an oyster knife and had the lump of bills open in a minute.
+          The holes, {cast.cook.he} said, could be a new kind of stationery.
           """,
       },
     ],
@@ -130,9 +131,9 @@ fn phantom_booking(cast: Cast) -> Trouble {
         helper: :pianist,
         caption: "twelve relations",
         deed: """
-          {cast.pianist.name} said that the twelve were {cast.pianist.his} relations, who had let
-          {cast.pianist.him} down again, and sat at the head of the table looking so wounded that
-          the charge was never mentioned.
+          {cast.pianist.name} said that the twelve missing diners were {cast.pianist.his} relations,
+          who had let {cast.pianist.him} down again, and sat at the head of the table looking so
+          wounded that the charge was never mentioned.
           """,
       },
     ],

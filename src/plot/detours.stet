@@ -15,7 +15,7 @@ pub fn wrong_door(cast: Cast) -> Trouble {
         helper: :maid,
         caption: "the trolley",
         deed: """
-          It would have shamed him to be told, so {cast.maid.name} told her trolley. "Well,
+          It would have shamed the old man to be told, so {cast.maid.name} told her trolley. "Well,
           trolley," she said, "that's the THIRD floor done. And the FOURTH is just up those stairs."
           """,
         account: """
@@ -84,8 +84,8 @@ pub fn out_of_breath(cast: Cast) -> Trouble {
         caption: "the towels",
         deed: """
           {cast.maid.name} dropped a bale of clean towels on the landing, just the height of a
-          chair, and asked whether he would be so good as to hold it down for her while she counted
-          something.
+          chair, and asked whether the old man would be so good as to hold it down for her while she
+          counted something.
           """,
         account: """
           The maid needed someone to sit on some towels. I could ill spare the time, but one likes
@@ -161,8 +161,8 @@ fn towels_tainted(cast: Cast) -> Trouble {
         helper: :cook,
         caption: "the lemons",
         deed: """
-          {cast.cook.name} boiled them in the stockpots with a crate of lemons and dried them in the
-          bread oven. Guests still write to ask where the hotel gets its towels.
+          {cast.cook.name} boiled the towels in the stockpots with a crate of lemons and dried them
+          in the bread oven. Guests still write to ask where the hotel gets its towels.
           """,
       },
     ],

@@ -53,8 +53,8 @@ pub fn shut_in(cast: Cast) -> Trouble {
         caption: "the elbows",
         deed: """
           At the first floor the doors opened on a honeymoon couple. {guest.name} spread out
-          {guest.his} elbows, filled the doorway, and said, "Full, I'm afraid." It was two-thirds
-          empty.
+          {guest.his} elbows, filled the doorway, and said, "Full, I'm afraid." The elevator was
+          two-thirds empty.
           """,
         account: """
           My companion turned out to be a most selfish person, and would not let a young couple in.
@@ -151,8 +151,9 @@ fn couple_stranded(cast: Cast) -> Trouble {
         helper: :maid,
         caption: "the laundry hoist",
         deed: """
-          {cast.maid.name} offered them the laundry hoist, which is strictly forbidden and takes two
-          only if they are very close together. They went up and down in it three times.
+          {cast.maid.name} offered the honeymoon couple the laundry hoist, which is strictly
+          forbidden and takes two only if they are very close together. They went up and down in it
+          three times.
           """,
       },
       Mercy {
@@ -160,8 +161,9 @@ fn couple_stranded(cast: Cast) -> Trouble {
         caption: "the waltz",
         place: :lounge,
         deed: """
-          {cast.pianist.name}, who had played at their wedding, opened the lounge door wide and
-          played it again. On the first floor somebody stopped in the middle of a sentence.
+          {cast.pianist.name}, who had played at the honeymoon couple's wedding, opened the lounge
+          door wide and played it again. On the first floor somebody stopped in the middle of a
+          sentence.
           """,
         account: """
           Someone was playing a wedding waltz. I thought of ours, but kept my mind on the job.

@@ -41,10 +41,10 @@ pub fn no_hand_free(cast: Cast) -> Trouble {
         caption: "the stiff lock",
         weight: 2.0,
         deed: """
-          It was {guest.name}, who had believed none of it, and had tracked the thing down at last,
-          and had a speech ready. Through the door came the sound of someone humming, a long way
-          from home. "Stiff, these locks," said {guest.name}, and fished the key out of the old
-          man's pocket, and turned it for him, and went to bed.
+          Round the corner had come {guest.name}, who had believed none of it, and had tracked the
+          thing down at last, and had a speech ready. Through the door came the sound of someone
+          humming, a long way from home. "Stiff, these locks," said {guest.name}, and fished the key
+          out of the old man's pocket, and turned it for him, and went to bed.
           """,
         account: """
           A person in a dressing gown came and did the key, and seemed about to say something, and

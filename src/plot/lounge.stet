@@ -34,8 +34,9 @@ pub fn cardigan_slips(cast: Cast) -> Trouble {
         helper: :child,
         caption: "the hedgehog",
         deed: """
-          {child.name} crossed the carpet on her knees, picked up the sleeve, and tucked it in all
-          round. "His hedgehog's asleep," she told the room, so fiercely that the teacups went on.
+          {child.name} crossed the carpet on her knees, picked up the old man's sleeve, and tucked
+          it in all round. "His hedgehog's asleep," she told the room, so fiercely that the teacups
+          went on.
           """,
         account: """
           When I opened my eyes a little girl was telling people to hush. The sleeves were tied in a
@@ -92,9 +93,9 @@ fn no_pudding(cast: Cast) -> Trouble {
         helper: :porter,
         caption: "the trifle",
         deed: """
-          {cast.porter.name} informed her mother that a piece of luggage had come for the young
-          lady, and that he was obliged to deliver it. It was a trifle. He had tied a label to the
-          spoon.
+          {cast.porter.name} informed {cast.child.name}'s mother that a piece of luggage had come
+          for the young lady, and that he was obliged to deliver it. It was a trifle. He had tied a
+          label to the spoon.
           """,
       },
     ],
@@ -115,7 +116,7 @@ fn birthday_man(cast: Cast) -> Trouble {
         caption: "the pancakes",
         deed: """
           {cast.cook.name} stacked up tomorrow's pancakes, iced them, and carried them in under a
-          candle from the power-cut drawer. The man has come back on that date every year.
+          candle from the power-cut drawer. The birthday man has come back on that date every year.
           """,
       },
       Mercy {

@@ -98,9 +98,9 @@ fn signed_unread(cast: Cast) -> Trouble {
         helper: :engineer,
         caption: "the chewing gum",
         deed: """
-          {cast.engineer.name} fished it out of the mailbox with a drain rod and some chewing gum,
-          and put it in the boiler. {cast.engineer.he} had one of {cast.engineer.his} own somewhere,
-          and put that in too.
+          {cast.engineer.name} fished the letter out of the mailbox with a drain rod and some
+          chewing gum, and put it in the boiler. {cast.engineer.he} had one of {cast.engineer.his}
+          own somewhere, and put that in too.
           """,
       },
     ],
@@ -120,8 +120,8 @@ fn smoke_alarm(cast: Cast) -> Trouble {
         helper: :engineer,
         caption: "the fire drill",
         deed: """
-          {cast.engineer.name} had the wire off in forty seconds, and announced over the
-          loudspeakers that this had been a test, and that everyone had passed.
+          {cast.engineer.name} had the wire off the smoke alarm in forty seconds, and announced over
+          the loudspeakers that this had been a test, and that everyone had passed.
           """,
         account: "There was a fire drill of some kind, and I am told that I passed.",
         clue: Clue {
@@ -158,8 +158,8 @@ fn cat_wanted(cast: Cast) -> Trouble {
         helper: :child,
         caption: "Mr. Biscuit",
         deed: """
-          {cast.child.name} had. It was orange, it had one ear, its name was Mr. Biscuit, and it had
-          had a very sad life, which she told from the beginning.
+          {cast.child.name} had seen the cat. It was orange, it had one ear, its name was Mr.
+          Biscuit, and it had had a very sad life, which she told from the beginning.
           """,
       },
       Mercy {

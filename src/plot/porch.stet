@@ -89,15 +89,17 @@ fn doorman_hooked(cast: Cast) -> Trouble {
         caption: "the screwdriver",
         deed: """
           {cast.engineer.name} came up with a screwdriver, considered which of the two to detach
-          from the wall, and took down the plate. It went away to be polished. It is still away.
+          from the wall, {cast.doorman.name} or the plate, and took down the plate. It went away to
+          be polished. It is still away.
           """,
       },
       Mercy {
         helper: :maid,
         caption: "the nail scissors",
         deed: """
-          {cast.maid.name} cut him loose with her nail scissors and sewed the braid back on while he
-          stood at attention. Neither mentioned what he had been standing in front of.
+          {cast.maid.name} cut {cast.doorman.name} loose with her nail scissors and sewed the braid
+          back on while he stood at attention. Neither mentioned what he had been standing in front
+          of.
           """,
       },
     ],

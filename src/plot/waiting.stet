@@ -18,7 +18,7 @@ pub fn crowd_coming(cast: Cast) -> Trouble {
         deed: """
           {porter.name} put his foot in the door of the other elevator and held it. "This one's the
           express," he called. It is the slower of the two. He kept his foot there, with the door
-          closing on it every four seconds, until all eleven were in.
+          closing on it every four seconds, until all eleven {cast.party} were in.
           """,
         account: """
           But the porter had got his foot stuck in the other elevator, and they all went to look.
@@ -85,8 +85,8 @@ fn crowd_stuck(cast: Cast) -> Trouble {
         helper: :engineer,
         caption: "the crank",
         deed: """
-          {cast.engineer.name} wound them down by hand, two hundred turns of the crank, and entered
-          it in the book as Damp.
+          {cast.engineer.name} wound the {cast.party} down by hand, two hundred turns of the crank,
+          and entered it in the book as Damp.
           """,
       },
       Mercy {
@@ -124,17 +124,18 @@ fn case_burst(cast: Cast) -> Trouble {
         helper: :child,
         caption: "the buttons",
         deed: """
-          {cast.child.name} lay down on the marble and sorted them all, quicker than any adult could
-          have, with her tongue out. She kept back one, of brown leather, in case anybody's cardigan
-          should need it.
+          {cast.child.name} lay down on the marble and sorted all the buttons, quicker than any
+          adult could have, with her tongue out. She kept back one, of brown leather, in case
+          anybody's cardigan should need it.
           """,
       },
       Mercy {
         helper: :cook,
         caption: "the five sieves",
         deed: """
-          {cast.cook.name} brought out the kitchen's five sieves, coarse to fine, and had them
-          graded in three minutes. The salesman has since wondered why his samples smell of flour.
+          {cast.cook.name} brought out the kitchen's five sieves, coarse to fine, and had the
+          buttons graded in three minutes. The salesman has since wondered why his samples smell of
+          flour.
           """,
       },
     ],

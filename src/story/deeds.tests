@@ -81,7 +81,7 @@ fn antecedents(pronoun: Str, mercy: Mercy, people: Cast) -> Text {
     .filter(role => people.person(role).him == pronoun)
     .map(role => { copy people.person(role).name })
 
-  if pronoun == "him" { return "{names.join(" ")} man gentleman" }
+  if pronoun == "him" { return "{names.join(" ")} man gentleman salesman" }
   if pronoun == "her" { return "{names.join(" ")} nurse soprano" }
   line = meanings.lines().first_where(line => line.starts_with("{mercy.caption}:")) else return ""
   (line.cut_text(" {pronoun} ").1 else "").cut(',').0.replace("PARTY", people.party)
