@@ -118,9 +118,27 @@ test "seed 8 with ten pieces leaves four, and is otherwise the same" with scenar
   })
 }
 
+test "the last line and the heading give the pieces, unless they're the seed's own" with scenarios {
+  with_tool(() => {
+    (options, ending) = each(
+      ("--seed 8", "seed 8"),
+      ("--pieces 10 --seed 8", "seed 8, 10 pieces"),
+      ("--seed 1348 --pieces 19", "seed 1348"),
+      ("--seed 18446744073709551615 --pieces 24", "seed 18446744073709551615, 24 pieces"),
+    )
+
+    (text, svg) = saved_by(options)
+    source = "From the night book of the Hotel Perpetua, {ending}"
+    expect text.replace("\n", " ").ends_with("  ({source}.) ")
+    expect text.lines().all(line => line.size <= 72)
+    expect svg.contains(">{source}</text>")
+  })
+}
+
 test "asking for the seed's own number changes nothing" with scenarios {
   with_tool(() => {
     expect saved_by("--seed 8 --pieces 14") == saved_by("--seed 8")
+    expect saved_by("--seed 1348 --pieces 19") == saved_by("--seed 1348")
   })
 }
 
