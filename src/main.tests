@@ -164,9 +164,29 @@ test "with no seed, any number of pieces gets an evening that it's enough for" w
       expect text.contains("there were {word} pieces") and pieces_on_plate(svg) >= 2
       expect svg.count("<title>Saucer for ") + pieces_on_plate(svg) == pieces
 
-      seed = text.words().last() else panic("it ends with its seed")
-      expect saved_by("--pieces {pieces} --seed {seed.trim_suffix(".)")}") == (text, svg)
+      expect saved_by(options_named_by(text)) == (text, svg)
     }
+  })
+}
+
+// The options that a reader would type in, given only the story's last line.
+fn options_named_by(text: Str) -> Text {
+  closing = text.cut_text("\n(From the night book").1 else panic("it has a last line")
+  numbers = closing.words().filter_map(word => word.trim_chars(ascii_set(",.)")).to_u64())
+  match numbers {
+    [seed] => "--seed {seed}"
+    [seed, pieces] => "--seed {seed} --pieces {pieces}"
+    else => panic("it gives a seed, and perhaps the pieces")
+  }
+}
+
+test "the last line is enough to tell any story again" (seed: Seed?, pieces: Pieces?)
+    with scenarios {
+  with_tool(() => {
+    options = "{seed.map(n => "--seed {n}") else ""} {pieces.map(n => "--pieces {n}") else ""}"
+    first = run_command(options)
+    if first.stderr.contains("--pieces must be at least") { return }
+    expect first.exit_code == 0 and run_command(options_named_by(first.stdout)) == first
   })
 }
 
