@@ -18,8 +18,10 @@ None.
     drawn once, with the right person and time, and nothing else is.
 11. Nobody is drawn helping before the smell or a whisper has reached them, and every arrow runs forward in time.
 12. The saucers and the pieces on the plate add up to the number that the story gives.
-13. With `--pieces`, only the last chapter's two numbers and the picture's plate differ from the seed's own.
+13. With `--pieces`, only the last chapter's two numbers, the last line, and the picture's heading and plate differ
+    from the seed's own.
 14. Exit 0 means that the whole story, and any picture asked for, are where they were sent.
+15. The story's last line is enough to tell it again, word for word. With a long seed it may wrap onto two.
 
 ## Other rules
 - "Enough kept back for two" is at least one whole piece each. Without `--pieces`, his fruit has 14 to 19:

@@ -22,7 +22,11 @@ is printed or saved then, though the shell's `>` will already have emptied its f
 
 ## As many pieces as your own durian
 `--pieces N` says how many pieces they find, from 8 to 24. Without it, the seed picks 14 to 19. It changes
-the last chapter's two numbers and the couple's plate in the picture, and nothing else.
+the last chapter's two numbers and the couple's plate in the picture. If it isn't the seed's own number, the
+last line and the picture's heading give it too. Nothing else changes.
+
+    $ tmp/main --seed 8 --pieces 10 | tail -n 1
+    (From the night book of the Hotel Perpetua, seed 8, 10 pieces.)
 
 Every helper she can guess still gets a saucer, and the couple still keep two pieces. So a number that's too
 few for your seed is a wrong option:
@@ -34,8 +38,8 @@ few for your seed is a wrong option:
     That left two pieces
 
 Eight pieces are enough for about one seed in nine, and twelve for all of the first 300,000. Leave out
-`--seed`, and you get a new evening that your number is enough for. To tell it again, give the seed on its
-last line and the same `--pieces`.
+`--seed`, and you get a new evening that your number is enough for. To tell it again, give what's on its
+last line.
 
 ## The picture
 `--picture FILE` also saves the evening as an SVG picture, which a browser can show or print. It has:
@@ -143,8 +147,10 @@ The compiler also checks that writing a story or drawing it uses no clock, file 
 - On the page, the smell's climb only rises, is never put below someone who has smelled it, and reaches
   the fourth floor in the first chapter by whose end she knows.
 - A seed repeats its story, seeds differ, and every mercy turns up on some evening.
-- `--pieces` changes only two words of the story, and the plate. The saucers and the plate add up to it, and
-  up to 24 pieces lie inside the rim without touching. A number that's refused prints no story and saves no file.
+- The last line is enough to tell the story again, with or without `--seed` and `--pieces`.
+- `--pieces` changes only two words of the story and its last line, and the picture's heading and plate. The
+  saucers and the plate add up to it, and up to 24 pieces lie inside the rim without touching. A number that's
+  refused prints no story and saves no file.
 - Whatever fails while saving, the file holds the old story or all of the new one, and the same goes
   for the picture. Sending both to one file is refused, by any name or link, whether the story is saved or
   printed. Sent to two files, each arrives whole.

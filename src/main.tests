@@ -111,7 +111,10 @@ test "seed 8 with ten pieces leaves four, and is otherwise the same" with scenar
     usual = story.write(8).words().list().join(" ")
     expect text.contains("there were ten pieces") and text.contains("That left four pieces")
     expect text.words().list().join(" ")
-      == usual.replace("fourteen pieces", "ten pieces").replace("eight pieces", "four pieces")
+      == usual
+        .replace("fourteen pieces", "ten pieces")
+        .replace("eight pieces", "four pieces")
+        .replace("seed 8.)", "seed 8, 10 pieces.)")
 
     expect svg.count("<title>Saucer for ") == 6 and svg.count("<title>Half for ") == 3
     expect svg.contains("<title>4 pieces kept<") and pieces_on_plate(svg) == 4

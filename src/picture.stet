@@ -19,7 +19,7 @@ pub fn draw(seed: Seed, pieces: Pieces? = none) -> Text uses nothing {
   watch = Narrator.new(setup.cast, night, seeds.stream(seed, :narrator)).watch
   portions = Portions.new(setup, night, watch)
 
-  head = heading(setup.cast, seed)
+  head = heading(setup.cast, story.source(seed, pieces))
   hotel = cutaways.draw(head.bottom, setup, night, watch)
   chart = chain.draw(hotel.bottom, setup, night, watch, portions)
   foot = footer(chart.bottom, portions)
@@ -27,9 +27,8 @@ pub fn draw(seed: Seed, pieces: Pieces? = none) -> Text uses nothing {
   framed(drawing, foot.bottom + ink.margin).xml()
 }
 
-fn heading(people: Cast, seed: Seed) -> Section {
+fn heading(people: Cast, source: Str) -> Section {
   couple = "{people.husband} and {people.wife.name}, of {people.home}"
-  source = "From the night book of the Hotel Perpetua, seed {seed}"
   drawing = Html.join([
     ink.figure(:durian, Point { x: ink.middle - 570, y: 140 }),
     ink.figure(:durian, Point { x: ink.middle + 570, y: 140 }),

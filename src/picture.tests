@@ -71,8 +71,7 @@ fn extent(text: Str) -> Rect {
   }
 }
 
-fn check_lettering(seed: Seed) {
-  svg = draw(seed)
+fn check_lettering(svg: Str) {
   height = number(svg, "height")
   expect attribute(svg, "viewBox") == "0 0 1600 {height}"
   boxes = texts(svg).map(text => (words(text), extent(text)))
@@ -87,11 +86,13 @@ fn check_lettering(seed: Seed) {
 }
 
 test "no text is under 12 pixels, overlaps other text or leaves the page" (seed: Seed) {
-  check_lettering(seed)
+  check_lettering(draw(seed))
 }
 
 // The most kindnesses, the most from one person, the longest evening and the shortest, in the first
 // 200,000, and then the longest seed.
 test "nor on the busiest evenings" {
-  check_lettering(each(4, 21958, 6825, 28370, 18446744073709551615))
+  check_lettering(draw(each(4, 21958, 6825, 28370, 18446744073709551615)))
 }
+
+test "nor with the longest heading" { check_lettering(draw(18446744073709551615, 24)) }

@@ -24,6 +24,13 @@ pub table title(scene: Scene) -> Str {
 
 pub fn room_title(people: Cast) -> Text { "Room {people.room}" }
 
+// It gives all that's needed to tell the evening again.
+pub fn source(seed: Seed, pieces: Pieces?) -> Text {
+  book = "From the night book of the Hotel Perpetua, seed {seed}"
+  asked = pieces else return book
+  if asked == evening.draw_setup(seed).pieces { book } else { "{book}, {asked} pieces" }
+}
+
 // He always gets the first word. What's written next is the truth.
 fn open_chapter(edit sheet: Page, number: Int, name: Str, account: [Text]) {
   sheet.heading("{number}. {name}", "-")
@@ -54,6 +61,6 @@ pub fn write(seed: Seed, pieces: Pieces? = none) -> Text uses nothing {
   open_chapter(edit sheet, journey.size + 2, "The Saucers", old_man.tell_of_saucers())
   teller.tell_of_saucers(edit sheet, setup.pieces)
 
-  sheet.paragraph(["(From the night book of the Hotel Perpetua, seed {seed}.)"])
+  sheet.paragraph(["({source(seed, pieces)}.)"])
   sheet.text
 }

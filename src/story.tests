@@ -88,7 +88,7 @@ test "each note that she writes is for something that the story has told" (seed:
   expect story.contains("That left {page.spelled(setup.pieces - thanked.size)} pieces")
 }
 
-test "the number of pieces changes two words, unless it's too few" (seed: Seed, pieces: Pieces) {
+test "enough pieces change only two words and the last line" (seed: Seed, pieces: Pieces) {
   (usual, setup, _) = told(seed)
   given = usual.count("* For ")
   if pieces - given < 2 {
@@ -97,11 +97,14 @@ test "the number of pieces changes two words, unless it's too few" (seed: Seed, 
   }
 
   story = write(seed, pieces)
+  ending = if pieces == setup.pieces { ".)" } else { ", {pieces} pieces.)" }
+  expect story.lines().all(line => line.size <= 72)
   expect story.cut_text("THE SAUCERS").0 == write(seed).cut_text("THE SAUCERS").0
   expect story.words().list().join(" ")
     == usual
       .replace(counted("there were", setup.pieces), counted("there were", pieces))
       .replace(counted("That left", setup.pieces - given), counted("That left", pieces - given))
+      .replace("seed {seed}.)", "seed {seed}{ending}")
 }
 
 fn counted(lead: Str, pieces: Int) -> Text { "{lead} {page.spelled(pieces)} pieces" }

@@ -77,7 +77,7 @@ fn plate_and_rest(svg: Str) -> (Text, Text) {
   (plate, "{svg[..start]}{after}")
 }
 
-test "the number of pieces changes only the plate, which adds up" (seed: Seed, pieces: Pieces) {
+test "the number of pieces changes only the heading and the plate" (seed: Seed, pieces: Pieces) {
   kept = pieces - hovers(seed).count(hover => hover.starts_with("Saucer for "))
   if kept < 2 {
     expect picture.draw(seed, pieces) fails TooFewPieces { .. }
@@ -85,7 +85,9 @@ test "the number of pieces changes only the plate, which adds up" (seed: Seed, p
   }
 
   (plate, rest) = plate_and_rest(picture.draw(seed, pieces))
-  expect rest == plate_and_rest(picture.draw(seed)).1
+  ending = if pieces == told(seed).1.pieces { "" } else { ", {pieces} pieces" }
+  expect rest
+    == plate_and_rest(picture.draw(seed)).1.replace("seed {seed}<", "seed {seed}{ending}<")
   expect plate.starts_with("<title>{kept} pieces kept<") and placed(plate, "piece").size == kept
   expect texts(plate).map(text => words(text)) == ["{kept} pieces kept for the two of them"]
 }
