@@ -206,6 +206,42 @@ test "a chapter that ends in the very minute when she smells it reports her floo
     == "By 6:46 the smell had put its feet up in the lounge and the office."
 }
 
+// The story's reports, each with the heading that comes next.
+fn reports(seed: Seed) -> List<(Text, Text)> {
+  printed = paragraphs(seed)
+  var found = List<(Text, Text)>()
+  for index, paragraph in printed {
+    if paragraph.starts_with("By ") { found.push((paragraph, printed[index + 1])) }
+  }
+
+  found
+}
+
+test "a room that smells only in mid-chapter is reported at the end of that chapter" {
+  (seed, time, next) = each((95, "8:49", "6. THE CORRIDOR"), (107, "6:40", "5. THE STAIRS"))
+  naming = reports(Seed(seed)).filter(((report, _)) => report.contains("boiler room"))
+  expect naming.size == 1
+  (report, heading) = naming[0]
+  expect report.starts_with("By {time} the smell had ") and heading.starts_with(next)
+  expect report.ends_with(" the boiler room.") and report.count(" the ") == 2
+  expect not report.contains(" and ") and not report.contains(",")
+}
+
+test "seed 95's reports before the boiler room's are kept word for word" {
+  expect reports(95).first_items(4).map(((report, _)) => copy report) == [
+    "By 8:26 the smell had checked into the lobby.",
+    page.flowed("""
+      By 8:30 the smell had let itself into the lounge and the office, and had climbed as far as the
+      fourth-floor duct.
+      """),
+    page.flowed("""
+      By 8:33 the smell had been shown into the kitchen, a second-floor bedroom and three floors of
+      corridor.
+      """),
+    "By 8:42 the smell had taken possession of the stairwell and the fourth-floor corridor.",
+  ]
+}
+
 // If you reword the story on purpose, read seed 7 again, and then change the hash.
 test "a story whose one duct comes at the right time is kept word for word" {
   expect_only_duct_is_the_fourth(7, "8:17")
