@@ -287,3 +287,36 @@ test "the climb ends on her floor, in the first chapter by whose end she knows" 
   end = ends.first_where(minute => minute >= smelled.minute) else panic("she knows before he's in")
   expect climbs(seed).last() == (end, 4)
 }
+
+// Reports leave out the outdoors, the elevator and her room, and have other rules for the ducts.
+fn is_reported_room(place: Place) -> Bool {
+  place is not :street | :porch | :elevator | :her_room and not place.name.ends_with("_duct")
+}
+
+fn check_reported_rooms(seed: Seed) {
+  (story, setup, night) = told(seed)
+  printed = reports(seed).map(((report, _)) => copy report)
+  var unreported = Place.all.filter(place => is_reported_room(place))
+  for chapter in chapters.cut(setup.route, night) {
+    minutes = night.minutes[chapter.from..chapter.until]
+    due = unreported.filter(place => minutes.any(minute => minute.air.at(place) >= 1000))
+    unreported.retain(place => not due.has(place))
+
+    time = time_after(story, "At") + chapter.until - 1
+    report = copy printed.first_where(report => time_after(report, "By") == time) else ""
+    corridors = due.count(place => place.name.ends_with("_floor"))
+    expect report.contains(" floors of corridor") == (corridors > 1)
+    if corridors > 1 {
+      expect report.contains(" {page.spelled(corridors)} floors of corridor")
+    }
+
+    expect Place.all.filter(place => is_reported_room(place) and report.contains(place.title))
+      == due.filter(place => corridors == 1 or not place.name.ends_with("_floor"))
+  }
+}
+
+test "each room is reported once, in the first chapter in which it could be noticed" (seed: Seed) {
+  check_reported_rooms(seed)
+}
+
+test "and so is one that has faded by the chapter's end" { check_reported_rooms(each(95, 107)) }

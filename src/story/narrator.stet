@@ -96,7 +96,8 @@ pub fn Narrator.report_spread(edit self, edit sheet: Page, from: Int, until: Int
   before = @night.minutes[from - 1].air
   now = @night.minutes[until - 1].air
   duct = @climb.advance(@night.diary.entries, until - 1, before, now)
-  if spread.report(edit @deck, @clock(until - 1), before, now, duct) is some(news) {
+  rooms = spread.rooms_reached(@night.minutes, from, until)
+  if spread.report(edit @deck, @clock(until - 1), rooms, duct) is some(news) {
     sheet.paragraph([news])
   }
 }

@@ -2,6 +2,7 @@
 import random
 import /src/air { Air }
 import /src/diary { Entry }
+import /src/evening { Snapshot }
 import /src/hotel { Place }
 import /src/page
 import ./deck { Deck }
@@ -25,6 +26,27 @@ const rooms: List<Place> = [
 ]
 
 const lower_ducts: List<Place> = [:first_duct, :second_duct, :third_duct]
+
+spec fn is_noticed_before(minutes: [Snapshot], place: Place, until: Int) -> Bool {
+  any minute in 0..until { minutes[minute].air.at(place) >= 1000 }
+}
+
+// The rooms to name in the report of the minutes from `from` up to `until`.
+pub fn rooms_reached(minutes: [Snapshot], from: Int, until: Int) -> List<Place> {
+  require 1 <= from <= until <= minutes.size
+
+  // A room is named when it's first noticed, for however short a time, and never again.
+  claim every place: Place {
+    result.has(place)
+      == (rooms.has(place)
+        and is_noticed_before(minutes, place, until)
+        and not is_noticed_before(minutes, place, from))
+  }
+
+  before = minutes[from - 1].air
+  now = minutes[until - 1].air
+  rooms.filter(place => before.at(place) < noticeable <= now.at(place))
+}
 
 fn is_corridor(place: Place) -> Bool {
   place is :first_floor | :second_floor | :third_floor | :fourth_floor
@@ -85,9 +107,8 @@ fn has_smelled(entry: Entry, minute: Int) -> Bool {
   entry.what is :smelled and entry.minute <= minute
 }
 
-// `before` is how things stood at the last report. Returns none if there's nothing new.
-pub fn report(edit deck: Deck, time: Str, before: Air, now: Air, new_duct: Place?) -> Text? {
-  new_rooms = rooms.filter(place => before.at(place) < noticeable <= now.at(place))
+// Returns none if there's nothing new.
+pub fn report(edit deck: Deck, time: Str, new_rooms: [Place], new_duct: Place?) -> Text? {
   var doings = List<Text>()
   if not new_rooms.is_empty() {
     verb = deck.deal("spread", [
@@ -108,17 +129,22 @@ pub fn report(edit deck: Deck, time: Str, before: Air, now: Air, new_duct: Place
   "By {time} the smell {doings.join(", and ")}."
 }
 
+fn minutes_of(airs: [Air]) -> List<Snapshot> {
+  airs.map(air => Snapshot { fruit: :lobby, scene: none, air })
+}
+
 test "it names the rooms that have just been reached, and the highest duct" {
   var before = Air.new(), cards = Deck.new(random.new(1)), climb = Climb.new()
   before.release(:lobby, 1000)
   var now = copy before
   expect climb.advance([], 5, before, now) is none
-  expect report(edit cards, "7:05", before, now, none) is none
+  expect report(edit cards, "7:05", rooms_reached(minutes_of([before, now]), 1, 2), none) is none
 
   for place in [Place.office, :first_duct, :second_duct, :her_room] { now.release(place, 1000) }
   now.release(:kitchen, 999)
   duct = climb.advance([], 5, before, now)
-  text = report(edit cards, "7:05", before, now, duct) else panic("there's news")
+  new_rooms = rooms_reached(minutes_of([before, now]), 1, 2)
+  text = report(edit cards, "7:05", new_rooms, duct) else panic("there's news")
   expect text.starts_with("By 7:05 the smell had ")
   expect text.ends_with(" the office, and had climbed as far as the second-floor duct.")
   expect not text.contains("lobby") and not text.contains("her room")
@@ -140,7 +166,7 @@ test "her floor waits for her nose, and is then reported once, even with no othe
   expect climb.advance([wife], 4, Air.new(), full) is none
 
   duct = climb.advance([wife], 5, full, full)
-  expect report(edit cards, "7:05", full, full, duct)
+  expect report(edit cards, "7:05", [], duct)
     == "By 7:05 the smell had climbed as far as the fourth-floor duct."
   expect climb.advance([wife], 6, Air.new(), full) is none
 }
