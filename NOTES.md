@@ -54,7 +54,11 @@ None.
   helper's piece, and never the couple's.
 - The first chapter that ends at or after the minute when she smells it reports the fourth-floor duct,
   even if it has no other news, and no other report names that duct. An earlier report may name a lower
-  one. Lower ducts and rooms are reported when an ordinary nose would notice the smell there.
+  one. A lower duct is reported if an ordinary nose would notice the smell there at the chapter's end, and
+  wouldn't have at the end of the chapter before.
+- A room is reported once, in the first chapter of his way up in any minute of which an ordinary nose would
+  notice the smell there, even if it has faded by the chapter's end. The porch, the elevator and her room are
+  never reported.
 - A chapter with no new room or duct has no report.
 - `--out` replaces a file that's already there.
 - A story is ASCII text, 72 columns wide. There's no sound.

@@ -116,8 +116,9 @@ The story:
 - Every minute from his first to his arrival is in a chapter. That none is in two is only tested.
 - In each chapter of his way up, he tells of just the deeds that he noticed in its minutes, and ends with a boast.
 - Each duct that a report names is higher than the last, and is never below anyone who has smelled it by then.
-  The fourth-floor duct is named in the first report once she has smelled it, and in no other. Which rooms a
-  report names is only tested.
+  The fourth-floor duct is named in the first report once she has smelled it, and in no other.
+- A room is picked for a chapter's report just when an ordinary nose would notice the smell there in some minute
+  of that chapter, and in no earlier minute. Which places count as rooms is only tested.
 
 The picture:
 - The chart has one line for each person who found out, the earliest first and then by name. Whoever helps,
@@ -146,6 +147,7 @@ The compiler also checks that writing a story or drawing it uses no clock, file 
   other words would pass.
 - On the page, the smell's climb only rises, is never put below someone who has smelled it, and reaches
   the fourth floor in the first chapter by whose end she knows.
+- On the page, each room is reported once, in the first chapter of his way up in which it could be noticed.
 - A seed repeats its story, seeds differ, and every mercy turns up on some evening.
 - The last line is enough to tell the story again, with or without `--seed` and `--pieces`.
 - `--pieces` changes only two words of the story and its last line, and the picture's heading and plate. The

@@ -28,13 +28,11 @@ const rooms: List<Place> = [
 const lower_ducts: List<Place> = [:first_duct, :second_duct, :third_duct]
 
 spec fn is_noticed_before(minutes: [Snapshot], place: Place, until: Int) -> Bool {
-  any minute in 0..until { minutes[minute].air.at(place) >= 1000 }
+  any minute, snapshot in minutes { minute < until and snapshot.air.at(place) >= 1000 }
 }
 
 // The rooms to name in the report of the minutes from `from` up to `until`.
 pub fn rooms_reached(minutes: [Snapshot], from: Int, until: Int) -> List<Place> {
-  require 1 <= from <= until <= minutes.size
-
   // A room is named when it's first noticed, for however short a time, and never again.
   claim every place: Place {
     result.has(place)
@@ -43,9 +41,10 @@ pub fn rooms_reached(minutes: [Snapshot], from: Int, until: Int) -> List<Place> 
         and not is_noticed_before(minutes, place, from))
   }
 
-  before = minutes[from - 1].air
-  now = minutes[until - 1].air
-  rooms.filter(place => before.at(place) < noticeable <= now.at(place))
+  rooms.filter(place => {
+    first = minutes.find_where(snapshot => snapshot.air.at(place) >= noticeable) else return false
+    from <= first < until
+  })
 }
 
 fn is_corridor(place: Place) -> Bool {
@@ -148,6 +147,14 @@ test "it names the rooms that have just been reached, and the highest duct" {
   expect text.starts_with("By 7:05 the smell had ")
   expect text.ends_with(" the office, and had climbed as far as the second-floor duct.")
   expect not text.contains("lobby") and not text.contains("her room")
+}
+
+test "a room that clears and fills again is named only the first time" {
+  var full = Air.new()
+  full.release(:office, 1000)
+  minutes = minutes_of([Air.new(), full, Air.new(), full])
+  expect rooms_reached(minutes, 1, 3) == [:office]
+  expect rooms_reached(minutes, 3, 4) == []
 }
 
 test "a lower duct is named only if it's above the last, and nobody above it has smelled it" {
