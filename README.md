@@ -17,8 +17,8 @@ can also draw the evening, as a plate to print and hand over with the story.
     tmp/main --pieces 12                  # his durian has as many pieces as yours
 
 A seed is a whole number from 0 to 2^64 - 1. The exit code is 1 if a file can't be saved, and 2 for a
-wrong option, or if `--picture` names the file that the story goes to, whether by `--out` or by `>`. Nothing
-is printed or saved then, though the shell's `>` will already have emptied its file.
+wrong option, or if `--picture` names the file that the story goes to, whether by `--out` or by `>`. With 2,
+no story or picture is printed or saved, though the shell's `>` will already have emptied its file.
 
 ## As many pieces as your own durian
 `--pieces N` says how many pieces they find, from 8 to 24. Without it, the seed picks 14 to 19. It changes
@@ -72,7 +72,7 @@ sizes in points of the smallest lettering (the rooms' names) and of the kindness
 | A3     | 5.3 and 7.1 | 3.7 and 4.9 |
 
 That's for the usual picture, 2,556 pixels tall, at Chromium's default margins. About one in seven is taller,
-and its lettering is up to about 5% smaller.
+and the tallest of the first 20,000 has lettering 5% smaller.
 
 ## What's proved
 The proofs are about the simulation's record of the evening, and about each step that picks something from
