@@ -1,5 +1,5 @@
 // These tests run the real main on a simulated machine.
-import server/scenarios { CommandResult, check_all_or_nothing, read_file, run_command }
+import server/scenarios { CommandResult, check_all_or_nothing, read_file, run_command, write_file }
 import ./looking { placed }
 
 fn with_tool(scene: fn()) {
@@ -8,9 +8,10 @@ fn with_tool(scene: fn()) {
 
 test "it prints the seed's story, or saves it" with scenarios {
   with_tool(() => {
-    expect run_command("--seed 7") == CommandResult { stdout: story.write(7) }
-    expect run_command("-s 7 -o old.txt") == CommandResult {}
-    expect read_file("old.txt") == story.write(7)
+    seed: Seed = each(7, 30)
+    expect run_command("--seed {seed}") == CommandResult { stdout: story.write(seed) }
+    expect run_command("-s {seed} -o old.txt") == CommandResult {}
+    expect read_file("old.txt") == story.write(seed)
   })
 }
 
@@ -26,6 +27,29 @@ test "a seed that's out of range is refused" with scenarios {
   with_tool(() => {
     result = run_command("--seed {each("-1", "18446744073709551616", "durian")}")
     expect result.exit_code == 2 and result.stdout == "" and result.stderr.contains("--seed")
+  })
+}
+
+test "each refusal has its own words, and leaves both files as they were" with scenarios {
+  with_tool(() => {
+    (options, reason) = each(
+      ("--seed 7 --color", "unknown option --color"),
+      (
+        "--seed 55 --pieces 8 --picture old.svg --out old.txt",
+        "--pieces must be at least 9 for this seed, to fill the saucers and keep two",
+      ),
+      // There are too few pieces here too, but the files are looked at first.
+      (
+        "--seed 55 --pieces 8 --picture old.txt --out old.txt",
+        "--picture and --out name the same file",
+      ),
+    )
+
+    write_file("old.svg", "an older picture\n")
+    expect run_command(options)
+      == CommandResult { exit_code: 2, stderr: "durian: {reason} (see --help)\n" }
+    expect read_file("old.txt") == "an older story\n"
+    expect read_file("old.svg") == "an older picture\n"
   })
 }
 
@@ -68,6 +92,15 @@ test "if the picture can't be saved, no story is printed or saved" with scenario
     result = run_command("--seed 8 --picture {path} {each("--out old.txt", "")}")
     expect result.exit_code == 1 and result.stdout == "" and result.stderr.contains(path)
     expect read_file("old.txt") == "an older story\n"
+  })
+}
+
+test "the picture can't be saved over a folder" with scenarios {
+  with_tool(() => {
+    write_file("plates/old.svg", "old")
+    expect run_command("--seed 7 --picture plates")
+      == CommandResult { exit_code: 1, stderr: "durian: \"plates\": it's a folder\n" }
+    expect read_file("plates/old.svg") == "old"
   })
 }
 
@@ -219,9 +252,28 @@ test "too few pieces for the seed are refused, with the number that would do" wi
   })
 }
 
-test "the help gives --pieces and its range" with scenarios {
+test "seed 55 with nine pieces has seven saucers, and two pieces on the plate" with scenarios {
   with_tool(() => {
-    help = run_command("--help").stdout
-    expect help.contains("--pieces N") and help.contains("8 to 24")
+    (text, svg) = saved_by("--seed 55 --pieces 9")
+    expect text.contains("there were nine pieces") and text.contains("That left two pieces")
+    expect text.ends_with("seed 55, 9 pieces.)\n")
+    expect svg.count("<title>Saucer for ") == 7 and pieces_on_plate(svg) == 2
+  })
+}
+
+const help = """
+  usage: durian [options]
+  Writes the story of an old man sneaking a durian up to his wife.
+    -s, --seed N    which evening to tell (a new one if left out)
+    --pieces N      pieces in the fruit, 8 to 24 (at least the saucers and two more)
+    -o, --out PATH  save the story here, and don't print it
+    --picture PATH  also save the evening here, as an SVG picture
+    -h, --help
+
+  """
+
+test "the help gives every option, and the range of --pieces" with scenarios {
+  with_tool(() => {
+    expect run_command("--help") == CommandResult { stdout: help }
   })
 }
