@@ -2,18 +2,13 @@
 import random
 import ./air { Air }
 import ./cast { Role }
-import ./evening { Evening, Setup }
+import ./evening { Setup }
 import ./hotel { Draught, Place }
 import ./mercies { every_mercy }
 import ./page
+import ./reading { simulated }
 import ./route
 import ./seeds { Seed }
-
-fn simulated(seed: Seed) -> (Setup, Evening) {
-  setup = evening.draw_setup(seed)
-  result = evening.run(setup, seeds.stream(seed, :evening))
-  (setup, result)
-}
 
 test "nobody reacts before the smell or a whisper has actually reached them" (seed: Seed) {
   (setup, night) = simulated(seed)

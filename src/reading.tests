@@ -4,10 +4,16 @@ import ./page
 import ./seeds { Seed }
 import ./story
 
-// The story on one line, with the evening that it's about.
-pub fn told(seed: Seed) -> (Text, Setup, Evening) {
+// The tests run the simulation for themselves, to see that the program tells of the right evening.
+pub fn simulated(seed: Seed) -> (Setup, Evening) {
   setup = evening.draw_setup(seed)
   night = evening.run(setup, seeds.stream(seed, :evening))
+  (setup, night)
+}
+
+// The story on one line, with the evening that it's about.
+pub fn told(seed: Seed) -> (Text, Setup, Evening) {
+  (setup, night) = simulated(seed)
   (story.write(seed).words().list().join(" "), setup, night)
 }
 
@@ -33,13 +39,26 @@ pub fn his_paragraphs(seed: Seed) -> List<Text> {
   his
 }
 
-// The first time of day that follows `word`, in minutes after noon.
-pub fn time_after(text: Str, word: Str) -> Int {
-  for part in text.split_text("{word} ") {
-    (hours, some(rest)) = part.cut(':') else continue
-    hour = hours.to_int() else continue
-    return hour * 60 + (rest.first_bytes(2).to_int() else panic("a time has minutes"))
-  }
+// The evening's clock as a reader has it, going by the time in the prologue. `start` is in minutes
+// after noon. It's kept apart from Watch, which it checks.
+pub type PrintedClock { start: Int }
 
-  panic("there's no time after: {word}")
+pub fn clock_of(text: Str) -> PrintedClock {
+  opening = text.cut_text(" one evening ").0.words().last() else panic("there's a prologue")
+  PrintedClock { start: minutes_after_noon(opening) }
+}
+
+// The time of day that should be printed for a minute of the evening.
+pub fn PrintedClock.time(self, minute: Int) -> Text {
+  "{(@start + minute) / 60}:{((@start + minute) % 60).zero_pad(2)}"
+}
+
+// The minute of the evening that a time such as "6:21" stands for.
+pub fn PrintedClock.minute(self, time: Str) -> Int { minutes_after_noon(time) - @start }
+
+fn minutes_after_noon(time: Str) -> Int {
+  [hours, minutes] =
+    time.split(':').filter_map(part => part.to_int()) else panic("{time} isn't a time")
+
+  hours * 60 + minutes
 }

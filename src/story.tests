@@ -5,7 +5,7 @@ import ./cast { Role }
 import ./evening { Evening, Setup }
 import ./hotel { Place }
 import ./mercies { every_mercy }
-import ./reading { his_paragraphs, paragraphs, position, time_after, told }
+import ./reading { clock_of, his_paragraphs, paragraphs, position, told }
 import ./saucers { TooFewPieces }
 
 test "every kindness is told once, in order, after how its doer found out" (seed: Seed) {
@@ -265,9 +265,9 @@ test "the reported climb never goes down or repeats itself" (seed: Seed) {
 // Each floor that the story says the smell has climbed to, after the minute that it says so of.
 fn climbs(seed: Seed) -> List<(Int, Int)> {
   story = paragraphs(seed)
-  start = time_after(story.join(" "), "At")
+  clock = clock_of(story.join(" "))
   story.flat_map(paragraph => {
-    floors_climbed(paragraph).map(floor => (time_after(paragraph, "By") - start, floor))
+    floors_climbed(paragraph).map(floor => (clock.minute(paragraph[3..7]), floor))
   })
 }
 
@@ -302,8 +302,8 @@ fn check_reported_rooms(seed: Seed) {
     due = unreported.filter(place => minutes.any(minute => minute.air.at(place) >= 1000))
     unreported.retain(place => not due.has(place))
 
-    time = time_after(story, "At") + chapter.until - 1
-    report = copy printed.first_where(report => time_after(report, "By") == time) else ""
+    time = clock_of(story).time(chapter.until - 1)
+    report = copy printed.first_where(report => report.starts_with("By {time} ")) else ""
     corridors = due.count(place => place.name.ends_with("_floor"))
     expect report.contains(" floors of corridor") == (corridors > 1)
     if corridors > 1 {

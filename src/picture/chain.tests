@@ -1,7 +1,7 @@
 // These compare the finished chart with the diary and the printed story.
 import /src/looking { Thing, attribute, hovers, number, placed, texts, things, words }
 import /src/picture
-import /src/reading { time_after, told }
+import /src/reading { PrintedClock, clock_of, told }
 import /src/seeds { Seed }
 
 // The chart as a reader has it, with the evening that it should show.
@@ -10,7 +10,7 @@ data Reading {
   lettering: List<Text>,
   people: Cast,
   entries: List<Entry>,
-  start: Int,
+  clock: PrintedClock,
 }
 
 fn read_chart(seed: Seed) -> Reading {
@@ -20,12 +20,8 @@ fn read_chart(seed: Seed) -> Reading {
     lettering: texts(picture.draw(seed).cut_text(">The Chain<").1 else panic("there's a chart")),
     people: setup.cast,
     entries: night.diary.entries,
-    start: time_after(story, "At"),
+    clock: clock_of(story),
   }
-}
-
-fn Reading.time(self, minute: Int) -> Text {
-  "{(@start + minute) / 60}:{((@start + minute) % 60).zero_pad(2)}"
 }
 
 fn Reading.name(self, who: Role) -> Text { @people.person(who).name }
@@ -43,11 +39,11 @@ fn Reading.margin(self) -> List<(Text, Int)> {
 
 // Whether this point is level with that person's name, and at that minute by the printed clock.
 fn Reading.is_at(self, point: Point, who: Role, minute: Int) -> Bool {
-  clock = @lettering.filter(text => words(text).size == 4 and words(text)[1] == ':')
-  (first, last) = (clock[0], clock[clock.size - 1])
-  (early, late) = (time_after("At {words(first)}", "At"), time_after("At {words(last)}", "At"))
+  times = @lettering.filter(text => words(text).size == 4 and words(text)[1] == ':')
+  (first, last) = (times[0], times[times.size - 1])
+  (early, late) = (@clock.minute(words(first)), @clock.minute(words(last)))
   (x0, x1) = (number(first, "x"), number(last, "x"))
-  x = x0 + (@start + minute - early) * (x1 - x0) / (late - early)
+  x = x0 + (minute - early) * (x1 - x0) / (late - early)
   (point.x - x).abs() <= 3
     and left <= point.x <= right
     and @margin()
@@ -71,7 +67,7 @@ test "each finding-out is drawn once, on its person's line at its time, and no o
 ) {
   chart = read_chart(seed)
   for entry in chart.entries {
-    subject = "{chart.time(entry.minute)} {chart.name(entry.who)}"
+    subject = "{chart.clock.time(entry.minute)} {chart.name(entry.who)}"
     if entry.what is :was_told(by, _) {
       thing = chart.only("{subject} is told by {chart.name(by)}")
       expect chart.is_at(placed(thing.markup, "teller")[0], by, entry.minute)
@@ -110,7 +106,7 @@ test "the clock runs on for someone who smells it after he has arrived" {
   chart = read_chart(56374)
   last = chart.entries.last_where(entry => entry.what is :smelled) else panic("someone does")
   expect last.minute > chapters.arrival(told(56374).2)
-  thing = chart.only("{chart.time(last.minute)} {chart.name(last.who)} smells it")
+  thing = chart.only("{chart.clock.time(last.minute)} {chart.name(last.who)} smells it")
   expect left < number(thing.markup, "x") <= right
 }
 
@@ -126,11 +122,11 @@ fn is_beside(a: Point, b: Point) -> Bool { (a.x - b.x).abs() <= 14 and (a.y - b.
 
 // The mark that's drawn for an entry. An objection's is where the objector smelled it.
 fn Reading.mark(self, entry: Entry) -> Thing {
-  subject = "{@time(entry.minute)} {@name(entry.who)}"
+  subject = "{@clock.time(entry.minute)} {@name(entry.who)}"
   :helped(kindness) = entry.what else return @only("{subject} smells it")
   cause = @entries[kindness.cause else return @only("{subject} helps: {kindness.mercy.caption}")]
   @only(
-    "{subject} helps, because of {@name(cause.who)} at {@time(cause.minute)}: {kindness.mercy.caption}"
+    "{subject} helps, because of {@name(cause.who)} at {@clock.time(cause.minute)}: {kindness.mercy.caption}"
   )
 }
 
@@ -146,7 +142,7 @@ fn check_kindnesses(seed: Seed) {
     heart = center(thing)
     expect chart.is_at(heart, entry.who, entry.minute)
 
-    caption = "{chart.time(entry.minute)} {kindness.mercy.caption}"
+    caption = "{chart.clock.time(entry.minute)} {kindness.mercy.caption}"
     [label] = chart.lettering.filter(text => words(text) == caption) else panic("one caption")
     expect (number(label, "x") - heart.x).abs() <= 8 and (number(label, "y") - heart.y).abs() < 70
 

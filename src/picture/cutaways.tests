@@ -1,7 +1,7 @@
 // These compare the finished picture with the printed story and with the air.
 import /src/looking { Thing, attribute, hovers, number, placed, texts, things, words }
 import /src/picture
-import /src/reading { paragraphs, time_after, told }
+import /src/reading { clock_of, paragraphs, told }
 import /src/seeds { Seed }
 
 // Each chapter's heading, with the first time that begins a paragraph in it, if one does.
@@ -41,7 +41,7 @@ test "every place is shaded by the air in that minute, and the couple are in the
   drawn = things(seed)
   wives = placed(picture.draw(seed), "her")
   for index, (_, time) in openings(seed) {
-    now = night.minutes[time_after("At {time}", "At") - time_after(page, "At")]
+    now = night.minutes[clock_of(page).minute(time)]
     [him] = drawn.filter(thing => thing.hover == "{time} he is in {now.fruit.title}")
       else panic("he's drawn once")
 

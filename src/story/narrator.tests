@@ -1,13 +1,7 @@
 // These compare the finished page with the diary.
 import /src/mercies { every_mercy }
-import /src/reading { paragraphs, time_after, told }
+import /src/reading { clock_of, paragraphs, told }
 import /src/seeds { Seed }
-
-// The time of day that the page should print for a minute, going by the time in its prologue.
-fn time_of(story: Str, minute: Int) -> Text {
-  time = time_after(story, "At") + minute
-  "{time / 60}:{(time % 60).zero_pad(2)}"
-}
 
 fn times_in(passage: Str) -> List<Text> {
   passage.words()
@@ -56,7 +50,7 @@ test "whoever smelled it is said to have, at the time that they did" (seed: Seed
   for entry in night.diary.entries {
     if entry.what is not :smelled or not takes_part(night, entry.who) { continue }
     Introduction { passage, paragraph } = introductions(seed, setup.cast, entry.who)[0]
-    time = time_of(story, entry.minute)
+    time = clock_of(story).time(entry.minute)
     expect passage.contains(" smell ") or passage.contains(" breathed in ")
     expect not passage.contains("whisper")
     if times_in(passage).is_empty() {
@@ -75,7 +69,7 @@ fn check_whispers(seed: Seed) -> Int {
   for entry in night.diary.entries {
     :was_told(by, from) = entry.what else continue
     passage = introductions(seed, setup.cast, entry.who)[0].passage
-    time = time_of(story, entry.minute)
+    time = clock_of(story).time(entry.minute)
     expect passage.contains("whisper") and times_in(passage) == [time]
     expect passage.replace(",", "").contains("{time} {setup.cast.person(by).name} ")
     expect passage.contains("passed close by") == (from == entry.place)
@@ -105,7 +99,7 @@ test "each kindness is printed under the time when it was done" (seed: Seed) {
   for entry in night.diary.entries {
     :helped(kindness) = entry.what else continue
     timed = paragraphs(seed).filter(paragraph => paragraph.contains(page.flowed(kindness.setup)))
-    expect timed.size == 1 and timed[0].starts_with("{time_of(story, entry.minute)}. ")
+    expect timed.size == 1 and timed[0].starts_with("{clock_of(story).time(entry.minute)}. ")
   }
 }
 
@@ -113,7 +107,9 @@ test "she has known since the minute that she smelled it, and he's put where he 
   (story, _, night) = told(seed)
   [smelled] = night.diary.entries.filter(entry => entry.who == :wife) else panic("one entry")
   place = night.minutes[smelled.minute].fruit.title
-  expect story.contains("had known since {time_of(story, smelled.minute)}, when he was in {place},")
+  expect story.contains(
+    "had known since {clock_of(story).time(smelled.minute)}, when he was in {place},"
+  )
 }
 
 fn check_who_said_nothing(seed: Seed) {
