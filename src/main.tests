@@ -15,14 +15,6 @@ test "it prints the seed's story, or saves it" with scenarios {
   })
 }
 
-test "a story with no seed names the one that writes it again" with scenarios {
-  with_tool(() => {
-    first = run_command("")
-    seed = first.stdout.words().last() else panic("it printed nothing")
-    expect run_command("--seed {seed.trim_suffix(".)")}") == first
-  })
-}
-
 test "a seed that's out of range is refused" with scenarios {
   with_tool(() => {
     result = run_command("--seed {each("-1", "18446744073709551616", "durian")}")
@@ -77,12 +69,30 @@ test "it saves the picture too, and prints or saves the story as before" with sc
   })
 }
 
+// The seed that the story's last line gives, and the pieces if it gives those.
+fn last_line_of(text: Str) -> (Seed, Pieces?) {
+  closing = text.cut_text("\n(From the night book").1 else panic("it has a last line")
+  match closing.words().filter_map(word => word.trim_chars(ascii_set(",.)")).to_u64()) {
+    [seed] => (seed, none)
+    [seed, pieces] => (seed, Pieces(pieces))
+    else => panic("it gives a seed, and perhaps the pieces")
+  }
+}
+
+fn options_for(seed: Seed?, pieces: Pieces?) -> Text {
+  "{seed.map(n => "--seed {n}") else ""} {pieces.map(n => "--pieces {n}") else ""}"
+}
+
+// The options that a reader would type in, given only the story's last line.
+fn options_named_by(text: Str) -> Text {
+  (seed, pieces) = last_line_of(text)
+  options_for(seed, pieces)
+}
+
 test "with no seed, the picture and the story are of the same new evening" with scenarios {
   with_tool(() => {
-    printed = run_command("--picture evening.svg").stdout
-    word = printed.words().last() else panic("it printed nothing")
-    seed = word.trim_suffix(".)").to_u64() else panic("it ends with its seed")
-    expect read_file("evening.svg") == picture.draw(seed)
+    (seed, pieces) = last_line_of(run_command("--picture evening.svg").stdout)
+    expect pieces is none and read_file("evening.svg") == picture.draw(seed)
   })
 }
 
@@ -205,22 +215,9 @@ test "with no seed, any number of pieces gets an evening that it's enough for" w
   })
 }
 
-// The options that a reader would type in, given only the story's last line.
-fn options_named_by(text: Str) -> Text {
-  closing = text.cut_text("\n(From the night book").1 else panic("it has a last line")
-  numbers = closing.words().filter_map(word => word.trim_chars(ascii_set(",.)")).to_u64())
-  match numbers {
-    [seed] => "--seed {seed}"
-    [seed, pieces] => "--seed {seed} --pieces {pieces}"
-    else => panic("it gives a seed, and perhaps the pieces")
-  }
-}
-
-test "the last line is enough to tell any story again" (seed: Seed?, pieces: Pieces?)
-    with scenarios {
+test "the last line is enough to tell any story again" (seed: Seed, pieces: Pieces) with scenarios {
   with_tool(() => {
-    options = "{seed.map(n => "--seed {n}") else ""} {pieces.map(n => "--pieces {n}") else ""}"
-    first = run_command(options)
+    first = run_command(options_for(each(some(seed), none), each(some(pieces), none)))
     if first.stderr.contains("--pieces must be at least") { return }
     expect first.exit_code == 0 and run_command(options_named_by(first.stdout)) == first
   })
