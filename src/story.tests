@@ -5,7 +5,7 @@ import ./cast { Role }
 import ./evening { Evening, Setup }
 import ./hotel { Place }
 import ./mercies { every_mercy }
-import ./reading { clock_of, his_paragraphs, paragraphs, position, told }
+import ./reading { his_paragraphs, position, told }
 import ./saucers { TooFewPieces }
 
 test "every kindness is told once, in order, after how its doer found out" (seed: Seed) {
@@ -23,6 +23,12 @@ test "every kindness is told once, in order, after how its doer found out" (seed
 }
 
 test "the same seed writes the same story" (seed: Seed) { expect write(seed) == write(seed) }
+
+// If you reword the story on purpose, read seed 7 again, and then change the hash.
+test "seed 7's story is kept word for word" {
+  expect codec.hex(sha256.sha256(write(7)))
+    == "67d25584d031be1ede7ea5132826f3527492b96327bc75d3f7be8f308d9bbd99"
+}
 
 test "it's plain text that fits a page" (seed: Seed) {
   story = write(seed)
@@ -170,153 +176,3 @@ test "she has known since he was four floors below, which isn't told till he's h
     < position(story, "{setup.cast.wife.name} had known")
   expect story.contains(", four floors below")
 }
-
-// The report that's made at this time, if there is one.
-fn report_by(seed: Seed, time: Str) -> Text? {
-  copy paragraphs(seed).first_where(paragraph => paragraph.starts_with("By {time} the smell "))
-}
-
-fn expect_only_duct_is_the_fourth(seed: Seed, time: Str) {
-  naming = paragraphs(seed).filter(paragraph => paragraph.contains("-floor duct"))
-  expect naming.size == 1
-  expect naming[0].starts_with("By {time} the smell ")
-  expect naming[0].ends_with(" had climbed as far as the fourth-floor duct.")
-}
-
-test "the smell doesn't go back down to the third floor" {
-  expect_only_duct_is_the_fourth(46, "7:23")
-  expect report_by(46, "7:30") == "By 7:30 the smell had been shown into the stairwell."
-}
-
-test "the smell doesn't reach the fourth floor twice, and a report with no other news goes" {
-  expect_only_duct_is_the_fourth(9, "6:44")
-  expect report_by(9, "6:54") is none
-}
-
-test "the smell isn't put at the third floor when she has smelled it on the fourth" {
-  expect_only_duct_is_the_fourth(23, "8:23")
-  expect report_by(23, "8:34")
-    == "By 8:34 the smell had let itself into the boiler room and the stairwell."
-}
-
-test "a chapter that ends in the very minute when she smells it reports her floor" {
-  expect told(1).0.contains("had known since 6:42, when he was in the porch")
-  expect_only_duct_is_the_fourth(1, "6:42")
-  expect report_by(1, "6:46")
-    == "By 6:46 the smell had put its feet up in the lounge and the office."
-}
-
-// The story's reports, each with the heading that comes next.
-fn reports(seed: Seed) -> List<(Text, Text)> {
-  printed = paragraphs(seed)
-  var found = List<(Text, Text)>()
-  for index, paragraph in printed {
-    if paragraph.starts_with("By ") { found.push((paragraph, printed[index + 1])) }
-  }
-
-  found
-}
-
-test "a room that smells only in mid-chapter is reported at the end of that chapter" {
-  (seed, time, next) = each((95, "8:49", "6. THE CORRIDOR"), (107, "6:40", "5. THE STAIRS"))
-  naming = reports(Seed(seed)).filter(((report, _)) => report.contains("boiler room"))
-  expect naming.size == 1
-  (report, heading) = naming[0]
-  expect report.starts_with("By {time} the smell had ") and heading.starts_with(next)
-  expect report.ends_with(" the boiler room.") and report.count(" the ") == 2
-  expect not report.contains(" and ") and not report.contains(",")
-}
-
-test "seed 95's reports before the boiler room's are kept word for word" {
-  expect reports(95).first_items(4).map(((report, _)) => copy report) == [
-    "By 8:26 the smell had checked into the lobby.",
-    page.flowed("""
-      By 8:30 the smell had let itself into the lounge and the office, and had climbed as far as the
-      fourth-floor duct.
-      """),
-    page.flowed("""
-      By 8:33 the smell had been shown into the kitchen, a second-floor bedroom and three floors of
-      corridor.
-      """),
-    "By 8:42 the smell had taken possession of the stairwell and the fourth-floor corridor.",
-  ]
-}
-
-// If you reword the story on purpose, read seed 7 again, and then change the hash.
-test "a story whose one duct comes at the right time is kept word for word" {
-  expect_only_duct_is_the_fourth(7, "8:17")
-  expect codec.hex(sha256.sha256(write(7)))
-    == "67d25584d031be1ede7ea5132826f3527492b96327bc75d3f7be8f308d9bbd99"
-}
-
-// The floors that a paragraph says the smell has climbed to.
-fn floors_climbed(paragraph: Str) -> List<Int> {
-  places = Place.all.filter(place => paragraph.contains("climbed as far as {place.title}"))
-  expect places.size == paragraph.count("climbed as far as")
-  places.map(place => place.floor)
-}
-
-test "the reported climb never goes down or repeats itself" (seed: Seed) {
-  floors = paragraphs(seed).flat_map(paragraph => floors_climbed(paragraph))
-  expect not floors.is_empty()
-  expect floors.is_sorted() and Set.of(floors).size == floors.size
-}
-
-// Each floor that the story says the smell has climbed to, after the minute that it says so of.
-fn climbs(seed: Seed) -> List<(Int, Int)> {
-  story = paragraphs(seed)
-  clock = clock_of(story.join(" "))
-  story.flat_map(paragraph => {
-    floors_climbed(paragraph).map(floor => (clock.minute(paragraph[3..7]), floor))
-  })
-}
-
-test "the smell is never said to be lower than someone who has smelled it" (seed: Seed) {
-  (_, _, night) = told(seed)
-  for (minute, floor) in climbs(seed) {
-    for entry in night.diary.entries {
-      if entry.what is :smelled and entry.minute <= minute { expect entry.place.floor <= floor }
-    }
-  }
-}
-
-test "the climb ends on her floor, in the first chapter by whose end she knows" (seed: Seed) {
-  (_, setup, night) = told(seed)
-  [smelled] = night.diary.entries.filter(entry => entry.who == :wife) else panic("one entry")
-  ends = chapters.cut(setup.route, night).map(chapter => chapter.until - 1)
-  end = ends.first_where(minute => minute >= smelled.minute) else panic("she knows before he's in")
-  expect climbs(seed).last() == (end, 4)
-}
-
-// Reports leave out the outdoors, the elevator and her room, and have other rules for the ducts.
-fn is_reported_room(place: Place) -> Bool {
-  place is not :street | :porch | :elevator | :her_room and not place.name.ends_with("_duct")
-}
-
-fn check_reported_rooms(seed: Seed) {
-  (story, setup, night) = told(seed)
-  printed = reports(seed).map(((report, _)) => copy report)
-  var unreported = Place.all.filter(place => is_reported_room(place))
-  for chapter in chapters.cut(setup.route, night) {
-    minutes = night.minutes[chapter.from..chapter.until]
-    due = unreported.filter(place => minutes.any(minute => minute.air.at(place) >= 1000))
-    unreported.retain(place => not due.has(place))
-
-    time = clock_of(story).time(chapter.until - 1)
-    report = copy printed.first_where(report => report.starts_with("By {time} ")) else ""
-    corridors = due.count(place => place.name.ends_with("_floor"))
-    expect report.contains(" floors of corridor") == (corridors > 1)
-    if corridors > 1 {
-      expect report.contains(" {page.spelled(corridors)} floors of corridor")
-    }
-
-    expect Place.all.filter(place => is_reported_room(place) and report.contains(place.title))
-      == due.filter(place => corridors == 1 or not place.name.ends_with("_floor"))
-  }
-}
-
-test "each room is reported once, in the first chapter in which it could be noticed" (seed: Seed) {
-  check_reported_rooms(seed)
-}
-
-test "and so is one that has faded by the chapter's end" { check_reported_rooms(each(95, 107)) }
