@@ -6,7 +6,7 @@ fn with_tool(scene: fn()) {
   scenarios.run(main, autostart: false, files: [("old.txt", "an older story\n")], scene)
 }
 
-test "it prints the seed's story, or saves it" with scenarios {
+test "the command prints the seed's story, or saves it" with scenarios {
   with_tool(() => {
     seed: Seed = each(7, 30)
     expect run_command("--seed {seed}") == CommandResult { stdout: story.write(seed) }
@@ -56,7 +56,7 @@ test "whatever fails, the file holds the old story or all of the new one" with s
   with_tool(() => check_all_or_nothing("--seed 7 -o old.txt"))
 }
 
-test "it saves the picture too, and prints or saves the story as before" with scenarios {
+test "--picture saves the picture, and the same story is printed or saved" with scenarios {
   with_tool(() => {
     seed: Seed = each(8, 55, 1, 4)
     expect run_command("--seed {seed} --picture old.txt")

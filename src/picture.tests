@@ -1,8 +1,10 @@
+import codec
+import sha256
 import ./looking { attribute, number, placed, texts, things, words }
 import ./picture/shades { Shade }
 import ./reading { told }
 
-test "it's headed with the title, the couple and the seed" (seed: Seed) {
+test "the picture is headed with the title, the couple and the seed" (seed: Seed) {
   people = evening.draw_setup(seed).cast
   svg = draw(seed)
   expect svg.contains(">Nobody Noticed the Durian</text>")
@@ -12,7 +14,13 @@ test "it's headed with the title, the couple and the seed" (seed: Seed) {
 
 test "the same seed draws the same picture" (seed: Seed) { expect draw(seed) == draw(seed) }
 
-test "it needs no script and no other file" (seed: Seed) {
+// If you change the picture on purpose, look at seed 1348 again, and then change the hash.
+test "seed 1348's picture is kept byte for byte" {
+  expect codec.hex(sha256.sha256(draw(1348)))
+    == "c2e75953402d0742f6031e0c3a6fdd78c63d33175d520af424d64174854adf91"
+}
+
+test "the picture needs no script and no other file" (seed: Seed) {
   svg = draw(seed)
   expect ["<script", "<image", "@import"].all(tag => not svg.contains(tag))
   expect svg.count("href=") == svg.count("href=\"#") and svg.count("url(") == svg.count("url(#")
@@ -91,8 +99,10 @@ test "no text is under 12 pixels, overlaps other text or leaves the page" (seed:
 
 // The most kindnesses, the most from one person, the longest evening and the shortest, in the first
 // 200,000, and then the longest seed.
-test "nor on the busiest evenings" {
+test "no text is too small, overlaps or leaves the page on the busiest evenings" {
   check_lettering(draw(each(4, 21958, 6825, 28370, 18446744073709551615)))
 }
 
-test "nor with the longest heading" { check_lettering(draw(18446744073709551615, 24)) }
+test "no text is too small, overlaps or leaves the page with the longest heading" {
+  check_lettering(draw(18446744073709551615, 24))
+}

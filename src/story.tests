@@ -30,7 +30,7 @@ test "seed 7's story is kept word for word" {
     == "67d25584d031be1ede7ea5132826f3527492b96327bc75d3f7be8f308d9bbd99"
 }
 
-test "it's plain text that fits a page" (seed: Seed) {
+test "the story is plain text that fits a page" (seed: Seed) {
   story = write(seed)
   expect story.is_ascii() and story.ends_with("\n")
   expect story.lines().all(line => line.size <= 72 and not line.ends_with(" "))

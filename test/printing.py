@@ -5,7 +5,7 @@ import base64, json, os, re, shutil, signal, subprocess, sys, zlib
 PAPERS = {"Letter": (8.5, 11), "A4": (8.27, 11.69), "A3": (11.69, 16.54)}  # In inches.
 MARGIN = 29  # In points. Chromium leaves about a centimeter.
 
-# The ticket's, and then the shortest picture and the tallest in the first 20,000.
+# A picture of the usual height, and then the shortest picture and the tallest in the first 20,000.
 SEEDS = [8, 11595, 4051]
 
 

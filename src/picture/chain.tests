@@ -89,7 +89,7 @@ test "each finding-out is drawn once, on its person's line at its time, and no o
 
 fn count(seed: Seed, phrase: Str) -> Int { hovers(seed).count(hover => hover.contains(phrase)) }
 
-test "the ticket's evenings have these lines and whispers" {
+test "the charts of seeds 8, 55 and 1 have their known numbers of lines and whispers" {
   (seed, lines, whispers) = each((8, 12, 1), (55, 12, 0), (1, 11, 2))
   expect read_chart(Seed(seed)).margin().size == lines
     and count(Seed(seed), " is told by ") == whispers
@@ -162,7 +162,9 @@ test "each kindness is drawn once, with its caption and an arrow from its cause"
 
 // These have the most kindnesses, the most from one person, and the longest aftermath, in the
 // first 200,000.
-test "so is each on the busiest evenings" { check_kindnesses(each(4, 21958, 6825)) }
+test "each kindness is drawn once, with its caption and arrow, on the busiest evenings" {
+  check_kindnesses(each(4, 21958, 6825))
+}
 
 // This goes by the picture alone.
 test "no heart is left of where its line starts, and every arrow runs to the right" (seed: Seed) {
@@ -182,14 +184,14 @@ test "no heart is left of where its line starts, and every arrow runs to the rig
   }
 }
 
-test "the ticket's evenings have these kindnesses and arrows" {
+test "the charts of seeds 8, 55 and 1 have their known numbers of kindnesses and arrows" {
   (seed, kindnesses, arrows) = each((8, 14, 7), (55, 9, 4), (1, 11, 5))
   expect count(Seed(seed), " helps") == kindnesses
   expect count(Seed(seed), ", because of ") == arrows
   expect things(Seed(seed)).sum(thing => thing.markup.count("url(#arrowhead)")) == arrows
 }
 
-test "the ticket's kindnesses have these causes and times" {
+test "the kindnesses of seeds 8, 55, 1 and 4 are drawn with their known causes and times" {
   expect hovers(8).has("6:21 Wendell helps: the little one")
   expect hovers(8).has("6:24 Lucia helps, because of Wendell at 6:21: the cot")
   expect count(55, "6:39 Casimir helps, because of Mrs. Rasmussen at 6:32: ") == 1
@@ -220,4 +222,7 @@ fn check_arrowheads(seed: Seed) {
 }
 
 test "no caption hides the head of an arrow" (seed: Seed) { check_arrowheads(seed) }
-test "nor does that of the five sieves, which once did" { check_arrowheads(6825) }
+
+test "the caption of the five sieves doesn't hide the head of an arrow in seed 6825" {
+  check_arrowheads(6825)
+}

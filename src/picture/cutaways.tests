@@ -64,7 +64,7 @@ test "every place is shaded by the air in that minute, and the couple are in the
   }
 }
 
-test "the ticket's evenings have these cutaways" {
+test "seeds 8, 55 and 1 have their known cutaways" {
   expect cutaway_times(8) == ["6:21", "6:25", "6:31", "6:35", "6:38", "6:46", "6:52", "6:53"]
   expect hovers(8).has("6:21 he is in the porch") and hovers(8).has("6:21 her room: none")
   expect cutaway_times(55).size == 6 and cutaway_times(1).size == 7

@@ -4,7 +4,7 @@ import /src/cast { Cast, Role }
 import /src/evening
 import /src/mercies { every_mercy }
 import /src/page
-import /src/reading { told }
+import /src/reading { paragraphs, told }
 import /src/seeds { Seed }
 import /src/trouble { Mercy, Plot }
 
@@ -109,4 +109,15 @@ test "a deed that can follow an introduction names a thing before its pronoun" (
   setup = evening.draw_setup(seed)
   parted = every_mercy(setup.plot).filter(mercy => not is_never_first(setup.plot, mercy))
   expect parted.flat_map(mercy => loose_pronouns(mercy, setup.cast)) == []
+}
+
+test "after an introduction, a deed names the cat, the letter, the doorman or the towels" {
+  (seed, opening) = each(
+    (8, "Effie had seen the cat. It was orange"),
+    (0, "Goran fished the letter out of the mailbox"),
+    (29, "Imelda cut Nikos loose with her nail scissors"),
+    (9, "Dagny boiled the towels in the stockpots"),
+  )
+
+  expect paragraphs(Seed(seed)).any(paragraph => paragraph.starts_with(opening))
 }

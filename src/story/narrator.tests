@@ -228,14 +228,3 @@ test "a half that's brought to someone isn't then found in the corridor" {
   expect story.contains("took half to Esi the cook")
   expect not story.contains("Esi came upon it in the corridor")
 }
-
-test "a deed that follows an introduction names whom or what it means" {
-  (seed, opening) = each(
-    (8, "Effie had seen the cat. It was orange"),
-    (0, "Goran fished the letter out of the mailbox"),
-    (29, "Imelda cut Nikos loose with her nail scissors"),
-    (9, "Dagny boiled the towels in the stockpots"),
-  )
-
-  expect paragraphs(Seed(seed)).any(paragraph => paragraph.starts_with(opening))
-}

@@ -132,7 +132,7 @@ fn minutes_of(airs: [Air]) -> List<Snapshot> {
   airs.map(air => Snapshot { fruit: :lobby, scene: none, air })
 }
 
-test "it names the rooms that have just been reached, and the highest duct" {
+test "a report names the rooms that have just been reached, and the highest duct" {
   var before = Air.new(), cards = Deck.new(random.new(1)), climb = Climb.new()
   before.release(:lobby, 1000)
   var now = copy before
