@@ -27,7 +27,8 @@ const longest_evening = latest_arrival + longest_aftermath
 // The whiffs that the fruit gives off in a breath.
 pub type Ripeness = Int where 0 <= it <= ripest
 
-pub data Setup { cast: Cast, route: Route, plot: Plot, ripeness: Ripeness, pieces: Pieces }
+// `own_pieces` is how many pieces the fruit has if nobody asks for another number.
+pub data Setup { cast: Cast, route: Route, plot: Plot, ripeness: Ripeness, own_pieces: Pieces }
 
 // How things stood at the end of a minute. There's no scene before he sets out or once he's home.
 pub data Snapshot { fruit: Place, scene: Scene?, air: Air }
@@ -123,18 +124,21 @@ type Simulation {
   claim smelled_truly(@setup.cast, @diary.entries, @minutes)
   claim nobody_missed_it(@setup.cast, @diary.entries, @minutes)
 
-pub fn draw_setup(seed: Seed, pieces: Pieces? = none) -> Setup {
+pub fn draw_setup(seed: Seed) -> Setup {
   // Left to himself he buys a big one, with a piece for everyone in the cast and two over.
-  claim if pieces is some(asked) { result.pieces == asked } else { result.pieces >= 14 }
+  claim result.own_pieces >= 14
 
   people = cast.draw(seeds.stream(seed, :cast))
+
+  // The route, the ripeness and the pieces are drawn from one stream, so each draw moves those
+  // after it. Keep their order and put any new one last, or the seeds will tell other stories.
   var rng = seeds.stream(seed, :route)
   Setup {
     cast: people,
     route: route.plan(edit rng),
     plot: plot.for_cast(people),
     ripeness: rng.between(6000, ripest),
-    pieces: pieces else rng.between(14, 19),
+    own_pieces: rng.between(14, 19),
   }
 }
 

@@ -20,7 +20,10 @@ fn evening_with(
 ) -> Evening {
   var rng = random.new(seed)
   plot = Plot { scenes: Map.of_pairs(scenes), objections: Map.of_pairs(objections) }
-  run(Setup { cast: cast.draw(rng), route: route.plan(edit rng), plot, ripeness, pieces: 14 }, rng)
+  run(
+    Setup { cast: cast.draw(rng), route: route.plan(edit rng), plot, ripeness, own_pieces: 14 },
+    rng,
+  )
 }
 
 fn helpers(evening: Evening) -> List<Role> {

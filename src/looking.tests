@@ -1,13 +1,19 @@
 // Helpers for the tests that read the finished picture.
+import ./occasion { Occasion }
 import ./picture
 import ./picture/ink { Point }
+import ./saucers { Pieces }
 import ./seeds { Seed }
+
+pub fn picture_of(seed: Seed, pieces: Pieces? = none) -> Text {
+  picture.draw(Occasion.new(seed, pieces))
+}
 
 // Something that has hover text, and the markup that draws it.
 pub data Thing { hover: Text, markup: Text }
 
 pub fn things(seed: Seed) -> List<Thing> {
-  picture.draw(seed).split_text("<g role=\"img\"><title>").list()[1..].map(part => {
+  picture_of(seed).split_text("<g role=\"img\"><title>").list()[1..].map(part => {
     (hover, some(rest)) = part.cut_text("</title>") else panic("a title has an end")
     Thing { hover, markup: rest.cut_text("</g>\n").0 }
   })

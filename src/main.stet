@@ -2,6 +2,7 @@
 import cli
 import file_details
 import io
+import ./occasion { Occasion }
 import ./picture
 import ./saucers { Pieces, TooFewPieces }
 import ./seeds { Seed }
@@ -33,9 +34,10 @@ fn is_one_file(first: Path, second: Path) -> Bool {
 
 // The story, and the picture if there's to be one.
 fn compose(seed: Seed, options: Options) -> (Text, Text?) {
-  text = story.write(seed, options.pieces)
+  occasion = Occasion.new(seed, options.pieces)
+  text = story.write(occasion)
   if options.picture is none { return (text, none) }
-  (text, picture.draw(seed, options.pieces))
+  (text, picture.draw(occasion))
 }
 
 // With no seed, it tries new evenings until the fruit is enough for one. Even the smallest fruit is

@@ -1,6 +1,7 @@
 // These tests run the real main on a simulated machine.
 import server/scenarios { CommandResult, check_all_or_nothing, read_file, run_command, write_file }
-import ./looking { placed }
+import ./looking { picture_of, placed }
+import ./reading { story_of }
 
 fn with_tool(scene: fn()) {
   scenarios.run(main, autostart: false, files: [("old.txt", "an older story\n")], scene)
@@ -9,9 +10,9 @@ fn with_tool(scene: fn()) {
 test "the command prints the seed's story, or saves it" with scenarios {
   with_tool(() => {
     seed: Seed = each(7, 30)
-    expect run_command("--seed {seed}") == CommandResult { stdout: story.write(seed) }
+    expect run_command("--seed {seed}") == CommandResult { stdout: story_of(seed) }
     expect run_command("-s {seed} -o old.txt") == CommandResult {}
-    expect read_file("old.txt") == story.write(seed)
+    expect read_file("old.txt") == story_of(seed)
   })
 }
 
@@ -60,12 +61,12 @@ test "--picture saves the picture, and the same story is printed or saved" with 
   with_tool(() => {
     seed: Seed = each(8, 55, 1, 4)
     expect run_command("--seed {seed} --picture old.txt")
-      == CommandResult { stdout: story.write(seed) }
-    expect read_file("old.txt") == picture.draw(seed)
+      == CommandResult { stdout: story_of(seed) }
+    expect read_file("old.txt") == picture_of(seed)
 
     expect run_command("--seed {seed} --picture evening.svg --out story.txt") == CommandResult {}
-    expect read_file("evening.svg") == picture.draw(seed)
-    expect read_file("story.txt") == story.write(seed)
+    expect read_file("evening.svg") == picture_of(seed)
+    expect read_file("story.txt") == story_of(seed)
   })
 }
 
@@ -92,7 +93,7 @@ fn options_named_by(text: Str) -> Text {
 test "with no seed, the picture and the story are of the same new evening" with scenarios {
   with_tool(() => {
     (seed, pieces) = last_line_of(run_command("--picture evening.svg").stdout)
-    expect pieces is none and read_file("evening.svg") == picture.draw(seed)
+    expect pieces is none and read_file("evening.svg") == picture_of(seed)
   })
 }
 
@@ -119,7 +120,7 @@ test "if the story can't be saved, the picture stays" with scenarios {
     path = each("missing/story.txt", "old.txt/story.txt", "evening.svg/story.txt")
     result = run_command("--seed 8 --picture evening.svg --out {path}")
     expect result.exit_code == 1 and result.stdout == "" and result.stderr.contains(path)
-    expect read_file("evening.svg") == picture.draw(8)
+    expect read_file("evening.svg") == picture_of(8)
   })
 }
 
@@ -151,7 +152,7 @@ fn pieces_on_plate(svg: Str) -> Int {
 test "seed 8 with ten pieces leaves four, and is otherwise the same" with scenarios {
   with_tool(() => {
     (text, svg) = saved_by("--seed 8 --pieces 10")
-    usual = story.write(8).words().list().join(" ")
+    usual = story_of(8).words().list().join(" ")
     expect text.contains("there were ten pieces") and text.contains("That left four pieces")
     expect text.words().list().join(" ")
       == usual

@@ -1,27 +1,20 @@
-// Simulates an evening, and draws it as a plate to go with the story.
+// Draws an evening as a plate to go with the story.
 import markup
 import ./cast { Cast }
-import ./evening
+import ./occasion { Occasion }
 import ./picture/chain
 import ./picture/cutaways
 import ./picture/fruit { Portions }
 import ./picture/ink { Point, Rect, Section, Style }
 import ./picture/key
-import ./saucers { Pieces }
-import ./seeds { Seed }
 import ./story
-import ./story/narrator { Narrator }
 
 // Returns an SVG file.
-pub fn draw(seed: Seed, pieces: Pieces? = none) -> Text uses nothing {
-  setup = evening.draw_setup(seed, pieces)
-  night = evening.run(setup, seeds.stream(seed, :evening))
-  watch = Narrator.new(setup.cast, night, seeds.stream(seed, :narrator)).watch
-  portions = Portions.new(setup, night, watch)
-
-  head = heading(setup.cast, story.source(seed, pieces))
-  hotel = cutaways.draw(head.bottom, setup, night, watch)
-  chart = chain.draw(hotel.bottom, setup, night, watch, portions)
+pub fn draw(occasion: Occasion) -> Text uses nothing {
+  portions = Portions.new(occasion)
+  head = heading(occasion.setup.cast, story.source(occasion))
+  hotel = cutaways.draw(head.bottom, occasion)
+  chart = chain.draw(hotel.bottom, occasion, portions)
   foot = footer(chart.bottom, portions)
   drawing = Html.join([head, hotel, chart, foot].map(section => copy section.drawing))
   framed(drawing, foot.bottom + ink.margin).xml()

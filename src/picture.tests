@@ -1,27 +1,31 @@
 import codec
 import sha256
-import ./looking { attribute, number, placed, texts, things, words }
+import ./evening
+import ./looking { attribute, number, picture_of, placed, texts, things, words }
 import ./picture/shades { Shade }
 import ./reading { told }
+import ./seeds { Seed }
 
 test "the picture is headed with the title, the couple and the seed" (seed: Seed) {
   people = evening.draw_setup(seed).cast
-  svg = draw(seed)
+  svg = picture_of(seed)
   expect svg.contains(">Nobody Noticed the Durian</text>")
   expect svg.contains(">{people.husband} and {people.wife.name}, of {people.home}</text>")
   expect svg.contains(", seed {seed}</text>")
 }
 
-test "the same seed draws the same picture" (seed: Seed) { expect draw(seed) == draw(seed) }
+test "the same seed draws the same picture" (seed: Seed) {
+  expect picture_of(seed) == picture_of(seed)
+}
 
 // If you change the picture on purpose, look at seed 1348 again, and then change the hash.
 test "seed 1348's picture is kept byte for byte" {
-  expect codec.hex(sha256.sha256(draw(1348)))
+  expect codec.hex(sha256.sha256(picture_of(1348)))
     == "c2e75953402d0742f6031e0c3a6fdd78c63d33175d520af424d64174854adf91"
 }
 
 test "the picture needs no script and no other file" (seed: Seed) {
-  svg = draw(seed)
+  svg = picture_of(seed)
   expect ["<script", "<image", "@import"].all(tag => not svg.contains(tag))
   expect svg.count("href=") == svg.count("href=\"#") and svg.count("url(") == svg.count("url(#")
   for use in svg.split_text("href=\"#").list()[1..] {
@@ -30,7 +34,7 @@ test "the picture needs no script and no other file" (seed: Seed) {
 }
 
 test "the key has every shade and every mark" {
-  legend = draw(8).cut_text(">Key<").1?.cut_text("<title>").0 else panic("there's a key")
+  legend = picture_of(8).cut_text(">Key<").1?.cut_text("<title>").0 else panic("there's a key")
   for shade in Shade.all {
     expect legend.contains("fill=\"{shade.fill}\"") and legend.contains(">{shade.word()}: ")
   }
@@ -53,7 +57,7 @@ test "nothing is drawn twice, or besides the things that the evening has" (seed:
   expect Set.of(found).size == found.size
 
   // Every mark belongs to one of those, apart from the key's.
-  evening_only = draw(seed).cut_text(">Key<").0
+  evening_only = picture_of(seed).cut_text(">Key<").0
   for figure in "him whiff objection whisper teller heart saucer half".words() {
     expect placed(evening_only, figure).size
       == drawn.sum(thing => placed(thing.markup, figure).size)
@@ -94,15 +98,15 @@ fn check_lettering(svg: Str) {
 }
 
 test "no text is under 12 pixels, overlaps other text or leaves the page" (seed: Seed) {
-  check_lettering(draw(seed))
+  check_lettering(picture_of(seed))
 }
 
 // The most kindnesses, the most from one person, the longest evening and the shortest, in the first
 // 200,000, and then the longest seed.
 test "no text is too small, overlaps or leaves the page on the busiest evenings" {
-  check_lettering(draw(each(4, 21958, 6825, 28370, 18446744073709551615)))
+  check_lettering(picture_of(each(4, 21958, 6825, 28370, 18446744073709551615)))
 }
 
 test "no text is too small, overlaps or leaves the page with the longest heading" {
-  check_lettering(draw(18446744073709551615, 24))
+  check_lettering(picture_of(18446744073709551615, 24))
 }

@@ -1,8 +1,14 @@
 // Helpers for the tests that read the finished page.
 import ./evening { Evening, Setup }
+import ./occasion { Occasion }
 import ./page
+import ./saucers { Pieces }
 import ./seeds { Seed }
 import ./story
+
+pub fn story_of(seed: Seed, pieces: Pieces? = none) -> Text {
+  story.write(Occasion.new(seed, pieces))
+}
 
 // The tests run the simulation for themselves, to see that the program tells of the right evening.
 pub fn simulated(seed: Seed) -> (Setup, Evening) {
@@ -14,7 +20,7 @@ pub fn simulated(seed: Seed) -> (Setup, Evening) {
 // The story on one line, with the evening that it's about.
 pub fn told(seed: Seed) -> (Text, Setup, Evening) {
   (setup, night) = simulated(seed)
-  (story.write(seed).words().list().join(" "), setup, night)
+  (story_of(seed).words().list().join(" "), setup, night)
 }
 
 pub fn position(text: Str, passage: Str) -> Int {
@@ -23,7 +29,7 @@ pub fn position(text: Str, passage: Str) -> Int {
 
 // Each paragraph of the story, on one line.
 pub fn paragraphs(seed: Seed) -> List<Text> {
-  story.write(seed).split_text("\n\n").map(paragraph => paragraph.words().list().join(" "))
+  story_of(seed).split_text("\n\n").map(paragraph => paragraph.words().list().join(" "))
 }
 
 // All that's printed under "As he tells it", a paragraph for each chapter.

@@ -14,6 +14,8 @@ pub data TooFewPieces { needed: Int }
 pub data Saucer { helper: Role, entry: Size }
 pub data Sharing { saucers: List<Saucer>, kept: Int }
 
+pub fn Sharing.thanked(self) -> List<Role> { @saucers.map(saucer => saucer.helper) }
+
 // What's done downstairs needs this long to get past the damper, even from the kitchen.
 pub const minutes_to_damper = 2
 

@@ -1,10 +1,9 @@
-// Simulates an evening, and writes it up.
+// Writes an evening up.
 import ./cast { Cast }
-import ./evening
+import ./occasion { Occasion }
 import ./page { Page }
 import ./route { Scene }
-import ./saucers { Pieces }
-import ./seeds { Seed }
+import ./seeds
 import ./story/chapters
 import ./story/husband { Husband }
 import ./story/narrator { Narrator }
@@ -25,10 +24,10 @@ pub table title(scene: Scene) -> Str {
 pub fn room_title(people: Cast) -> Text { "Room {people.room}" }
 
 // It gives all that's needed to tell the evening again.
-pub fn source(seed: Seed, pieces: Pieces?) -> Text {
-  book = "From the night book of the Hotel Perpetua, seed {seed}"
-  asked = pieces else return book
-  if asked == evening.draw_setup(seed).pieces { book } else { "{book}, {asked} pieces" }
+pub fn source(occasion: Occasion) -> Text {
+  book = "From the night book of the Hotel Perpetua, seed {occasion.seed}"
+  if occasion.pieces == occasion.setup.own_pieces { return book }
+  "{book}, {occasion.pieces} pieces"
 }
 
 // He always gets the first word. What's written next is the truth.
@@ -39,10 +38,9 @@ fn open_chapter(edit sheet: Page, number: Int, name: Str, account: [Text]) {
   sheet.label("What happened")
 }
 
-pub fn write(seed: Seed, pieces: Pieces? = none) -> Text uses nothing {
-  setup = evening.draw_setup(seed, pieces)
-  night = evening.run(setup, seeds.stream(seed, :evening))
-  var teller = Narrator.new(setup.cast, night, seeds.stream(seed, :narrator))
+pub fn write(occasion: Occasion) -> Text uses nothing {
+  Occasion { seed, setup, night, .. } = occasion
+  var teller = Narrator.new(occasion)
   var old_man = Husband.new(setup.cast, setup.route.elevator_stop, seeds.stream(seed, :husband))
   var sheet = Page.new()
   sheet.heading(main_title, "=")
@@ -59,8 +57,8 @@ pub fn write(seed: Seed, pieces: Pieces? = none) -> Text uses nothing {
   open_chapter(edit sheet, journey.size + 1, room_title(setup.cast), old_man.tell_of_surprise())
   teller.tell_of_surprise(edit sheet)
   open_chapter(edit sheet, journey.size + 2, "The Saucers", old_man.tell_of_saucers())
-  teller.tell_of_saucers(edit sheet, setup.pieces)
+  teller.tell_of_saucers(edit sheet, occasion.pieces, occasion.sharing, occasion.halves)
 
-  sheet.paragraph(["({source(seed, pieces)}.)"])
+  sheet.paragraph(["({source(occasion)}.)"])
   sheet.text
 }

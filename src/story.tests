@@ -5,8 +5,9 @@ import ./cast { Role }
 import ./evening { Evening, Setup }
 import ./hotel { Place }
 import ./mercies { every_mercy }
-import ./reading { his_paragraphs, position, told }
-import ./saucers { TooFewPieces }
+import ./reading { his_paragraphs, position, story_of, told }
+import ./saucers { Pieces, TooFewPieces }
+import ./seeds { Seed }
 
 test "every kindness is told once, in order, after how its doer found out" (seed: Seed) {
   (story, setup, night) = told(seed)
@@ -22,22 +23,22 @@ test "every kindness is told once, in order, after how its doer found out" (seed
   }
 }
 
-test "the same seed writes the same story" (seed: Seed) { expect write(seed) == write(seed) }
+test "the same seed writes the same story" (seed: Seed) { expect story_of(seed) == story_of(seed) }
 
 // If you reword the story on purpose, read seed 7 again, and then change the hash.
 test "seed 7's story is kept word for word" {
-  expect codec.hex(sha256.sha256(write(7)))
+  expect codec.hex(sha256.sha256(story_of(7)))
     == "67d25584d031be1ede7ea5132826f3527492b96327bc75d3f7be8f308d9bbd99"
 }
 
 test "the story is plain text that fits a page" (seed: Seed) {
-  story = write(seed)
+  story = story_of(seed)
   expect story.is_ascii() and story.ends_with("\n")
   expect story.lines().all(line => line.size <= 72 and not line.ends_with(" "))
 }
 
 test "his account alternates with what happened" (seed: Seed) {
-  labels = write(seed).lines().filter(line => line.starts_with("  ~ "))
+  labels = story_of(seed).lines().filter(line => line.starts_with("  ~ "))
   expect labels.size >= 10 and labels.size % 2 == 0
   for index, label in labels {
     expect label == if index % 2 == 0 { "  ~ As he tells it ~" } else { "  ~ What happened ~" }
@@ -90,26 +91,26 @@ test "each note that she writes is for something that the story has told" (seed:
   }
 
   expect thanked == guessable and story.count("* For ") == thanked.size
-  expect setup.pieces - thanked.size >= 2
-  expect story.contains("That left {page.spelled(setup.pieces - thanked.size)} pieces")
+  expect setup.own_pieces - thanked.size >= 2
+  expect story.contains("That left {page.spelled(setup.own_pieces - thanked.size)} pieces")
 }
 
 test "enough pieces change only two words and the last line" (seed: Seed, pieces: Pieces) {
   (usual, setup, _) = told(seed)
   given = usual.count("* For ")
   if pieces - given < 2 {
-    expect write(seed, pieces) fails TooFewPieces { .. }
+    expect story_of(seed, pieces) fails TooFewPieces { .. }
     return
   }
 
-  story = write(seed, pieces)
-  ending = if pieces == setup.pieces { ".)" } else { ", {pieces} pieces.)" }
+  story = story_of(seed, pieces)
+  ending = if pieces == setup.own_pieces { ".)" } else { ", {pieces} pieces.)" }
   expect story.lines().all(line => line.size <= 72)
-  expect story.cut_text("THE SAUCERS").0 == write(seed).cut_text("THE SAUCERS").0
+  expect story.cut_text("THE SAUCERS").0 == story_of(seed).cut_text("THE SAUCERS").0
   expect story.words().list().join(" ")
     == usual
-      .replace(counted("there were", setup.pieces), counted("there were", pieces))
-      .replace(counted("That left", setup.pieces - given), counted("That left", pieces - given))
+      .replace(counted("there were", setup.own_pieces), counted("there were", pieces))
+      .replace(counted("That left", setup.own_pieces - given), counted("That left", pieces - given))
       .replace("seed {seed}.)", "seed {seed}{ending}")
 }
 

@@ -2,7 +2,7 @@
 import markup
 import /src/cast { Cast, Role }
 import /src/diary { Diary, Entry, Kindness }
-import /src/evening { Evening, Setup }
+import /src/occasion { Occasion }
 import /src/story/chapters
 import /src/watch { Watch }
 import ./captions { Caption, Spot }
@@ -68,7 +68,8 @@ fn Chart.point(self, who: Role, minute: Int) -> Point { Point { x: @x(minute), y
 
 fn Chart.name(self, who: Role) -> Str { @people.person(who).name }
 
-pub fn draw(top: Int, setup: Setup, night: Evening, watch: Watch, portions: Portions) -> Section {
+pub fn draw(top: Int, occasion: Occasion, portions: Portions) -> Section {
+  Occasion { setup, night, watch, .. } = occasion
   head = ink.subheading(
     top,
     "The Chain",

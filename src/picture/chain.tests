@@ -1,6 +1,5 @@
 // These compare the finished chart with the diary and the printed story.
-import /src/looking { Thing, attribute, hovers, number, placed, texts, things, words }
-import /src/picture
+import /src/looking { Thing, attribute, hovers, number, picture_of, placed, texts, things, words }
 import /src/reading { PrintedClock, clock_of, told }
 import /src/seeds { Seed }
 
@@ -17,7 +16,7 @@ fn read_chart(seed: Seed) -> Reading {
   (story, setup, night) = told(seed)
   Reading {
     drawn: things(seed),
-    lettering: texts(picture.draw(seed).cut_text(">The Chain<").1 else panic("there's a chart")),
+    lettering: texts(picture_of(seed).cut_text(">The Chain<").1 else panic("there's a chart")),
     people: setup.cast,
     entries: night.diary.entries,
     clock: clock_of(story),
@@ -99,7 +98,7 @@ test "Suda comes before Wendell in seed 8, and seed 1's manager has no line" {
   expect read_chart(8).margin()[..5].map(line => "{line.0.cut(',').0}")
     == ["Suda", "Wendell", "Lucia", "Effie", "Mrs. Pillai"]
   expect hovers(8).has("6:21 Wendell smells it") and hovers(8).has("6:23 Lucia is told by Wendell")
-  expect not picture.draw(1).contains("the manager")
+  expect not picture_of(1).contains("the manager")
 }
 
 test "the clock runs on for someone who smells it after he has arrived" {

@@ -1,10 +1,10 @@
 // The hotel with its front wall taken off, once for each chapter.
 import markup
-import /src/evening { Evening, Setup, Snapshot }
+import /src/evening { Snapshot }
 import /src/hotel { Place }
+import /src/occasion { Occasion }
 import /src/story
 import /src/story/chapters
-import /src/watch { Watch }
 import ./ink { Figure, Point, Rect, Section, Style }
 import ./shades { Shade, shade_of }
 
@@ -64,7 +64,8 @@ fn Frame.polyline(self, corners: [(Int, Int)]) -> Text {
 }
 
 // They go in two rows, in the order of the story.
-pub fn draw(top: Int, setup: Setup, night: Evening, watch: Watch) -> Section {
+pub fn draw(top: Int, occasion: Occasion) -> Section {
+  Occasion { setup, night, watch, .. } = occasion
   var moments = chapters.cut(setup.route, night).map(chapter => {
     ("{story.title(chapter.scene)}", chapters.first_time(night, chapter))
   })

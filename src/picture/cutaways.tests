@@ -1,6 +1,5 @@
 // These compare the finished picture with the printed story and with the air.
-import /src/looking { Thing, attribute, hovers, number, placed, texts, things, words }
-import /src/picture
+import /src/looking { Thing, attribute, hovers, number, picture_of, placed, texts, things, words }
 import /src/reading { clock_of, paragraphs, told }
 import /src/seeds { Seed }
 
@@ -22,7 +21,7 @@ fn cutaway_times(seed: Seed) -> List<Text> {
 }
 
 test "each chapter but the last has a cutaway, with its title and its first time" (seed: Seed) {
-  lettering = texts(picture.draw(seed)).map(text => words(text).upper_ascii())
+  lettering = texts(picture_of(seed)).map(text => words(text).upper_ascii())
   expected = openings(seed)
   expect expected.size == told(seed).0.count("~ What happened ~") - 1
   expect cutaway_times(seed) == expected.map(opening => copy opening.1)
@@ -39,7 +38,7 @@ fn is_inside(point: Point, thing: Thing) -> Bool {
 test "every place is shaded by the air in that minute, and the couple are in theirs" (seed: Seed) {
   (page, _, night) = told(seed)
   drawn = things(seed)
-  wives = placed(picture.draw(seed), "her")
+  wives = placed(picture_of(seed), "her")
   for index, (_, time) in openings(seed) {
     now = night.minutes[clock_of(page).minute(time)]
     [him] = drawn.filter(thing => thing.hover == "{time} he is in {now.fruit.title}")

@@ -2,9 +2,8 @@
 import markup
 import /src/cast { Cast, Role }
 import /src/diary { Entry }
-import /src/evening { Evening, Setup }
+import /src/occasion { Occasion }
 import /src/saucers { Half, Saucer }
-import /src/story/chapters
 import /src/watch { Watch }
 import ./ink { Figure, Point, Style }
 
@@ -12,22 +11,19 @@ pub type Portions {
   entries: [Entry],
   people: read Cast,
   watch: Watch,
-  saucers: List<Saucer>,
-  halves: List<Half>,
+  saucers: [Saucer],
+  halves: [Half],
   kept: Int,
 }
 
-pub fn Portions.new(setup: Setup, night: Evening, watch: Watch) -> Portions {
-  entries = night.diary.entries
-  sharing = saucers.share(setup.pieces, entries, chapters.arrival(night))
-  halves = saucers.pass_on(entries, sharing.saucers.map(saucer => saucer.helper))
+pub fn Portions.new(occasion: Occasion) -> Portions {
   Portions {
-    entries,
-    people: setup.cast,
-    watch,
-    saucers: sharing.saucers,
-    halves,
-    kept: sharing.kept,
+    entries: occasion.night.diary.entries,
+    people: occasion.setup.cast,
+    watch: occasion.watch,
+    saucers: occasion.sharing.saucers,
+    halves: occasion.halves,
+    kept: occasion.sharing.kept,
   }
 }
 

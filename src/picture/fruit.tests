@@ -1,7 +1,7 @@
 // These compare the finished picture with the printed story's last chapter.
-import /src/looking { hovers, number, placed, texts, things, words }
+import /src/evening
+import /src/looking { hovers, number, picture_of, placed, texts, things, words }
 import /src/page
-import /src/picture
 import /src/reading { paragraphs, told }
 import /src/saucers { Pieces, TooFewPieces }
 import /src/seeds { Seed }
@@ -51,7 +51,7 @@ test "the saucers and halves are the story's, once each" (seed: Seed) {
 test "each saucer or half is on its receiver's line, and says what it's for or who gave it" (
   seed: Seed,
 ) {
-  names = texts(picture.draw(seed)).filter(text => number(text, "x") < 100)
+  names = texts(picture_of(seed)).filter(text => number(text, "x") < 100)
   for thing in things(seed).filter(thing => is_portion(thing.hover)) {
     (subject, some(detail)) = thing.hover.cut_text(", ") else panic("it has two parts")
     (kind, some(name)) = subject.cut_text(" for ") else panic("it's for someone")
@@ -80,14 +80,13 @@ fn plate_and_rest(svg: Str) -> (Text, Text) {
 test "the number of pieces changes only the heading and the plate" (seed: Seed, pieces: Pieces) {
   kept = pieces - hovers(seed).count(hover => hover.starts_with("Saucer for "))
   if kept < 2 {
-    expect picture.draw(seed, pieces) fails TooFewPieces { .. }
+    expect picture_of(seed, pieces) fails TooFewPieces { .. }
     return
   }
 
-  (plate, rest) = plate_and_rest(picture.draw(seed, pieces))
-  ending = if pieces == told(seed).1.pieces { "" } else { ", {pieces} pieces" }
-  expect rest
-    == plate_and_rest(picture.draw(seed)).1.replace("seed {seed}<", "seed {seed}{ending}<")
+  (plate, rest) = plate_and_rest(picture_of(seed, pieces))
+  ending = if pieces == told(seed).1.own_pieces { "" } else { ", {pieces} pieces" }
+  expect rest == plate_and_rest(picture_of(seed)).1.replace("seed {seed}<", "seed {seed}{ending}<")
   expect plate.starts_with("<title>{kept} pieces kept<") and placed(plate, "piece").size == kept
   expect texts(plate).map(text => words(text)) == ["{kept} pieces kept for the two of them"]
 }

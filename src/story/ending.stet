@@ -48,8 +48,13 @@ pub fn Narrator.tell_of_surprise(edit self, edit sheet: Page) {
   }
 }
 
-pub fn Narrator.tell_of_saucers(edit self, edit sheet: Page, pieces: Pieces) {
-  sharing = saucers.share(pieces, @night.diary.entries, chapters.arrival(@night))
+pub fn Narrator.tell_of_saucers(
+  edit self,
+  edit sheet: Page,
+  pieces: Pieces,
+  sharing: Sharing,
+  halves: [Half],
+) {
   sheet.paragraph([
     """
       They opened it with a shoehorn, and there were {page.spelled(pieces)} pieces. She listened to
@@ -58,8 +63,6 @@ pub fn Narrator.tell_of_saucers(edit self, edit sheet: Page, pieces: Pieces) {
       """,
   ])
 
-  thanked = sharing.saucers.map(saucer => saucer.helper)
-  halves = saucers.pass_on(@night.diary.entries, thanked)
   for saucer in sharing.saucers {
     outcome = match halves.first_where(half => half.from == saucer.helper) {
       some(half) => @sharing_of(half)
@@ -69,7 +72,7 @@ pub fn Narrator.tell_of_saucers(edit self, edit sheet: Page, pieces: Pieces) {
     sheet.paragraph(@saucer_passages(saucer) + [outcome])
   }
 
-  @tell_of_the_rest(edit sheet, thanked + halves.map(half => half.to))
+  @tell_of_the_rest(edit sheet, sharing.thanked() + halves.map(half => half.to))
 
   closing = @deck.deal("closing", [
     """

@@ -1,13 +1,13 @@
 // The voice that tells what really happened.
 part ending
 
-import random { Rng }
 import /src/cast { Cast, Role }
 import /src/diary { Entry }
 import /src/evening { Evening }
 import /src/hotel { Place }
+import /src/occasion { Occasion }
 import /src/page { Page }
-import /src/saucers { Half, Pieces, Saucer }
+import /src/saucers { Half, Pieces, Saucer, Sharing }
 import /src/watch { Watch }
 import ./chapters
 import ./deck { Deck }
@@ -15,19 +15,23 @@ import ./memories { Memory }
 import ./spread { Climb }
 
 pub type Narrator {
-  cast: Cast,
-  night: Evening,
-  pub readonly watch: Watch,
+  cast: read Cast,
+  night: read Evening,
+  watch: Watch,
   deck: Deck,
   climb: Climb,
   introduced: Set<Role> = Set(),
   remembered: Map<Role, Memory> = Map(),
 }
 
-pub fn Narrator.new(take cast: Cast, take night: Evening, take rng: Rng) -> Narrator {
-  var own = rng
-  time_of_day = watch.draw(edit own)
-  Narrator { cast, night, watch: time_of_day, deck: Deck.new(own), climb: Climb.new() }
+pub fn Narrator.new(occasion: Occasion) -> Narrator {
+  Narrator {
+    cast: occasion.setup.cast,
+    night: occasion.night,
+    watch: occasion.watch,
+    deck: Deck.new(occasion.narrator_rng),
+    climb: Climb.new(),
+  }
 }
 
 pub fn Narrator.clock(self, minute: Int) -> Text { @watch.time(minute) }

@@ -133,7 +133,7 @@ test "Beatriz, who said nothing, isn't taken for little Bea, who helped" {
 test "each half is printed under its giver's saucer, and no other saucer is shared" (seed: Seed) {
   (_, setup, night) = told(seed)
   entries = night.diary.entries
-  sharing = saucers.share(setup.pieces, entries, chapters.arrival(night))
+  sharing = saucers.share(setup.own_pieces, entries, chapters.arrival(night))
   thanked = sharing.saucers.map(saucer => saucer.helper)
   halves = saucers.pass_on(entries, thanked)
   printed = paragraphs(seed).filter(paragraph => paragraph.starts_with("* For "))
