@@ -1,7 +1,7 @@
 // durian [--seed N] [--pieces N] [-o FILE] [--picture FILE]
 import cli
-import file_details
 import io
+import ./destinations { Clash }
 import ./occasion { Occasion }
 import ./picture
 import ./saucers { Pieces, TooFewPieces }
@@ -21,70 +21,57 @@ Options is cli.Cli { seed as "-s --seed", out as "-o --out" }
 // A seed that's drawn for the reader is short enough to remember.
 const fresh_seeds = 1_000_000
 
-// Whether both paths lead to one file, which needn't exist yet.
-fn is_one_file(first: Path, second: Path) -> Bool {
-  // This comes first, since `resolve_link` fails for a link to the file that's being printed to.
-  if io.is_same_file(first, second) { return true }
-
-  // A save follows a link even if nothing is there, and `is_within` doesn't.
-  a = file_details.resolve_link(first)
-  b = file_details.resolve_link(second)
-  io.is_within(a, b) and io.is_within(b, a)
-}
-
-// The story, and the picture if there's to be one.
-fn compose(seed: Seed, options: Options) -> (Text, Text?) {
-  occasion = Occasion.new(seed, options.pieces)
-  text = story.write(occasion)
-  if options.picture is none { return (text, none) }
-  (text, picture.draw(occasion))
-}
-
 // With no seed, it tries new evenings until the fruit is enough for one. Even the smallest fruit is
 // enough for about one in nine.
-fn choose_and_compose(options: Options) -> (Text, Text?) {
+fn choose_occasion(options: Options) -> Occasion {
   claim if options.seed is none { succeeds }
 
-  if options.seed is some(seed) { return compose(seed, options) }
+  if options.seed is some(seed) { return Occasion.new(seed, options.pieces) }
   loop {
-    return compose(Seed(Random.below(fresh_seeds)), options) catch TooFewPieces(_) { continue }
+    seed = Seed(Random.below(fresh_seeds))
+    return Occasion.new(seed, options.pieces) catch TooFewPieces(_) { continue }
   }
 }
+
+// Prints the text if there's no path.
+fn send(text: Str, path: Path?) { io.save_or_print(path, add => add(text)) }
+
+fn send_story(options: Options, story_path: Path?) {
+  send(story.write(choose_occasion(options)), story_path)
+}
+
+// The picture goes first, so that there's no story if it can't be saved.
+fn send_both(options: Options, picture_path: Path, story_path: Path?) {
+  destinations.check_apart(picture_path, story_path)
+  occasion = choose_occasion(options)
+  text = story.write(occasion)
+  send(picture.draw(occasion), picture_path)
+  send(text, story_path)
+}
+
+fn carry_out(options: Options) {
+  story_path = options.out?.path()
+  match options.picture {
+    some(file) => send_both(options, file.path(), story_path)
+    none => send_story(options, story_path)
+  }
+}
+
+// Reports a wrong option, and returns the exit code.
+fn refuse(reason: LogLine) -> u8 { cli.report(cli.invalid("durian", reason)) }
 
 fn main() -> u8 {
   // Nothing is saved, and no story is printed, unless the fruit was enough.
-  claim before io.save_or_print(_, _) { choose_and_compose returned _ }
+  claim before io.save_or_print(_, _) { choose_occasion returned _ }
 
   options = cli.read<Options>("durian") catch e { return cli.report(e) }
-  if options.picture is some(plate) {
-    // A path that can't be followed can't be saved to either, and that's reported in its turn.
-    is_clash = is_one_file(plate.path(), options.out?.path() else "/dev/stdout") catch _ { false }
-    if is_clash {
-      return cli.report(
-        if options.out is none {
-          cli.invalid("durian", "--picture names the file that the story is printed to")
-        } else {
-          cli.invalid("durian", "--picture and --out name the same file")
-        }
-      )
+  carry_out(options) catch e {
+    return match e {
+      Clash(clash) => refuse(clash.message)
+      TooFewPieces { needed } =>
+        refuse("--pieces must be at least {needed} for this seed, to fill the saucers and keep two")
+      io.Error(problem) => io.report(1, "durian: {problem}")
     }
-  }
-
-  (text, drawing) = choose_and_compose(options) catch e {
-    return cli.report(
-      cli.invalid(
-        "durian",
-        "--pieces must be at least {e.needed} for this seed, to fill the saucers and keep two",
-      )
-    )
-  }
-
-  if options.picture is some(plate) and drawing is some(svg) {
-    io.save_or_print(plate.path(), add => add(svg)) catch e { return io.report(1, "durian: {e}") }
-  }
-
-  io.save_or_print(options.out?.path(), add => add(text)) catch e {
-    return io.report(1, "durian: {e}")
   }
 
   0
