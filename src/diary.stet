@@ -1,5 +1,6 @@
-// The record of what everyone knew and did. The story is written from this and nothing else, so the
-// rule that nobody reacts too soon is kept here.
+// The record of what everyone knew and did. The story and the picture take every finding-out and
+// kindness from this, so the rule that nobody reacts too soon is kept here. Where he and the smell
+// were is in the evening's snapshots.
 import ./air { Air }
 import ./cast { Cast, Role }
 import ./hotel { Place }

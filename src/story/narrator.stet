@@ -97,13 +97,8 @@ pub fn Narrator.tell(edit self, edit sheet: Page, from: Int, until: Int) {
 
 // Says where the smell got to in these minutes.
 pub fn Narrator.report_spread(edit self, edit sheet: Page, from: Int, until: Int) {
-  before = @night.minutes[from - 1].air
-  now = @night.minutes[until - 1].air
-  duct = @climb.advance(@night.diary.entries, until - 1, before, now)
-  rooms = spread.rooms_reached(@night.minutes, from, until)
-  if spread.report(edit @deck, @clock(until - 1), rooms, duct) is some(news) {
-    sheet.paragraph([news])
-  }
+  news = spread.report(edit @deck, edit @climb, @night, @watch, from, until) else return
+  sheet.paragraph([news])
 }
 
 // Says who someone is and how they found out, unless that has been said already.

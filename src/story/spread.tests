@@ -1,8 +1,69 @@
-// These read the smell's reports off the finished page, and compare them with the diary and the
-// air.
+// The first tests here make up the air. The rest read the reports off the finished page, and
+// compare them with the evening.
+import random
+import /src/air { Air }
 import /src/reading { clock_of, paragraphs, told }
 import /src/seeds { Seed }
 import ./chapters
+
+fn minutes_of(airs: [Air]) -> List<Snapshot> {
+  airs.map(air => Snapshot { fruit: :lobby, scene: none, air })
+}
+
+test "a report names the rooms that have just been reached, and the highest duct" {
+  var before = Air.new(), cards = Deck.new(random.new(1)), climb = Climb.new()
+  before.release(:lobby, 1000)
+  var now = copy before
+  unchanged = minutes_of([before, now])
+  expect climb.advance([], unchanged, 1, 2) is none
+  expect worded(edit cards, "7:05", rooms_reached(unchanged, 1, 2), none) is none
+
+  for place in [Place.office, :first_duct, :second_duct, :her_room] { now.release(place, 1000) }
+  now.release(:kitchen, 999)
+  minutes = minutes_of([before, now])
+  duct = climb.advance([], minutes, 1, 2)
+  new_rooms = rooms_reached(minutes, 1, 2)
+  text = worded(edit cards, "7:05", new_rooms, duct) else panic("there's news")
+  expect text.starts_with("By 7:05 the smell had ")
+  expect text.ends_with(" the office, and had climbed as far as the second-floor duct.")
+  expect not text.contains("lobby") and not text.contains("her room")
+}
+
+test "a room that clears and fills again is named only the first time" {
+  var full = Air.new()
+  full.release(:office, 1000)
+  minutes = minutes_of([Air.new(), full, Air.new(), full])
+  expect rooms_reached(minutes, 1, 3) == [:office]
+  expect rooms_reached(minutes, 3, 4) == []
+}
+
+// Minutes 0 to 6, in all but the first of which this duct can be smelled.
+fn filling(duct: Place) -> List<Snapshot> {
+  var full = Air.new()
+  full.release(duct, 1000)
+  minutes_of(List.filled_by(7, minute => if minute == 0 { Air.new() } else { copy full }))
+}
+
+test "a lower duct is named only if it's above the last, and nobody above it has smelled it" {
+  var climb = Climb.new()
+  minutes = filling(:second_duct)
+  maid = Entry { minute: 5, who: :maid, place: :third_floor, what: :smelled }
+  expect climb.advance([maid], minutes, 1, 6) is none
+  expect climb.advance([maid], minutes, 1, 5) == :second_duct
+  expect climb.advance([], minutes, 1, 7) is none
+}
+
+test "her floor waits for her nose, and is then reported once, even with no other news" {
+  var climb = Climb.new(), cards = Deck.new(random.new(1))
+  minutes = filling(:fourth_duct)
+  wife = Entry { minute: 5, who: :wife, place: :her_room, what: :smelled }
+  expect climb.advance([wife], minutes, 1, 5) is none
+
+  duct = climb.advance([wife], minutes, 5, 6)
+  expect worded(edit cards, "7:05", [], duct)
+    == "By 7:05 the smell had climbed as far as the fourth-floor duct."
+  expect climb.advance([wife], minutes, 1, 7) is none
+}
 
 // A paragraph that says where the smell has got to. `floor` is that of the duct that it names.
 data Report { words: Text, time: Text, minute: Int, floor: Int?, next_heading: Text }
